@@ -1,0 +1,19 @@
+# Notes
+
+## Open questions about the spec
+- Should progress be kept between runs? The spec doesn't ask for it, so nothing is saved, and
+  every floe is open from the start.
+- Does a dunked walrus doze off again? Here it stays awake for good. If it slept again, it would
+  haul out at the lowest edge of a steep floe and fall straight back in, without end.
+- Is the "coming tilt" the one that a move causes, or the one left after the slides? The gauge
+  gives both, for each of the four moves.
+
+## Rules that must always hold
+1. Two walruses never occupy the same ice, and no walrus is ever lost.
+2. The tilt is the exact sum of each animal's weight times its distance from the center.
+3. Slides happen one at a time, lowest sleeper first, and always come to an end.
+4. The mother only shoves a neighbor who is lighter than she is.
+5. Anyone dunked hauls out at the lowest free edge.
+6. What the gauge says a move will do is what the move does, and undo takes back exactly one move,
+   however many have been made.
+7. Every floe can be solved.
