@@ -1,0 +1,66 @@
+// The squares of the sea, and the slab of ice that floats in the middle of them.
+
+// How many squares the sea reaches from the center. The slab stops one short, so there is always
+// water all the way around it.
+pub const sea_reach = 4
+pub const slab_reach = 3
+
+pub type Offset = Int where -sea_reach <= it <= sea_reach
+
+// A square, counted from the center of the slab. West and north are negative.
+pub data Spot { east: Offset, south: Offset }
+
+pub const center = Spot { east: 0, south: 0 }
+
+// Every square, in reading order.
+pub const all_spots: List<Spot> = list_spots()
+
+fn list_spots() -> List<Spot> {
+  var spots = List<Spot>()
+  for south in -sea_reach..=sea_reach {
+    for east in -sea_reach..=sea_reach { spots.push(Spot { east, south }) }
+  }
+
+  spots
+}
+
+pub table Direction | eastward: Int | southward: Int {
+  north             | 0             | -1
+  south             | 0             | 1
+  west              | -1            | 0
+  east              | 1             | 0
+}
+
+// Returns the next square that way, or none past the edge of the sea.
+pub fn Spot.toward(self, direction: Direction) -> Spot? {
+  east = try Offset.of(@east + direction.eastward)
+  south = try Offset.of(@south + direction.southward)
+  Spot { east, south }
+}
+
+// A hummock is a ridge of ice that nobody can cross.
+pub type Ground = water | ice | hummock
+
+const slab_width = 2 * slab_reach + 1
+
+pub type Slab { rows: [[Ground; slab_width]; slab_width] }
+
+// Starts as open water.
+pub fn Slab.new() -> Slab { Slab { rows: [[Ground.water; slab_width]; slab_width] } }
+
+pub fn is_within_slab(spot: Spot) -> Bool {
+  -slab_reach <= spot.east <= slab_reach and -slab_reach <= spot.south <= slab_reach
+}
+
+pub fn Slab.set(edit self, spot: Spot, ground: Ground) {
+  require is_within_slab(spot)
+
+  @rows[spot.south + slab_reach][spot.east + slab_reach] = ground
+}
+
+pub fn Slab.ground(self, spot: Spot) -> Ground {
+  if not is_within_slab(spot) { return :water }
+  @rows[spot.south + slab_reach][spot.east + slab_reach]
+}
+
+pub fn Slab.is_ice(self, spot: Spot) -> Bool { @ground(spot) is :ice }
