@@ -1,5 +1,5 @@
 // A floe with its walruses, and the rules by which they move.
-import ./chart { Slab, Spot }
+import ./chart { Direction, Slab, Spot }
 import ./tilt { Grip, Tilt }
 
 pub const mother_weight = 5
@@ -19,6 +19,14 @@ pub type Herd = List<Walrus> where it.size <= max_herd
 pub fn Walrus.is_on_ice(self) -> Bool { @state is not :swimming }
 pub fn Walrus.lies_at(self, spot: Spot) -> Bool { @is_on_ice() and @spot == spot }
 
+pub type Cause = shove(Direction) | slide(Direction) | haul_out
+
+// One change of place by one of the herd. `who` is its position in the herd.
+pub data Shift { who: Size, cause: Cause, from: Spot, to: Spot }
+
+// Why the mother can't go that way.
+pub type Refusal = open_sea | hummock | stays_on_ice | too_heavy(Weight) | no_room
+
 pub type Floe {
   pub readonly slab: Slab,
   pub readonly grip: Grip,
@@ -37,6 +45,11 @@ pub type Floe {
 
   // Nobody lies on water or on a hummock.
   claim every walrus in @herd { walrus.is_on_ice() == @slab.is_ice(walrus.spot) }
+
+// Whether the herds are the same animals, wherever they are now.
+pub spec fn same_animals(a: [Walrus], b: [Walrus]) -> Bool {
+  a.size == b.size and every i in 0..a.size { a[i].weight == b[i].weight }
+}
 
 // Makes a floe with only the mother and her calf, or none if they're on the same square.
 pub fn Floe.new(slab: Slab, grip: Grip, mother: Spot, calf: Spot) -> Floe? {
@@ -63,6 +76,9 @@ fn Floe.is_free_ice(self, spot: Spot) -> Bool {
   @slab.is_ice(spot) and spot != @mother and spot != @calf and @find_walrus(spot) is none
 }
 
+// Whether a walrus could be shoved or slide there. The sea always has room.
+fn Floe.has_room(self, spot: Spot) -> Bool { @slab.ground(spot) is :water or @is_free_ice(spot) }
+
 // The sea bears the weight of anyone who is in it.
 fn Walrus.load(self) -> Int {
   if @is_on_ice() { @weight } else { 0 }
@@ -85,4 +101,50 @@ spec fn weight_times_distance(floe: Floe, distance: fn(Spot) -> Int) -> Int {
   (if floe.slab.is_ice(floe.mother) { 5 * distance(floe.mother) } else { 0 })
     + (if floe.slab.is_ice(floe.calf) { distance(floe.calf) } else { 0 })
     + floe.herd.sum(w => if floe.slab.is_ice(w.spot) { w.weight * distance(w.spot) } else { 0 })
+}
+
+// Moves the mother one square, with the calf following into the square that she leaves. Returns
+// what happened to the neighbor that she shoved, if any. The floe may not be at rest afterward.
+pub fn Floe.move_mother(edit self, direction: Direction) -> Shift? {
+  claim if fails { self == old self }
+  claim @slab == old @slab and @grip == old @grip and same_animals(@herd, old @herd)
+  claim if succeeds {
+    (old @mother).toward(direction) == @mother and @calf == old @mother
+  }
+
+  // She can always move onto free ice.
+  claim if (old @mother).toward(direction) is some(ahead) and (old self).is_free_ice(ahead) {
+    succeeds
+  }
+
+  // Only a lighter neighbor, who is in her way, is moved, and by just one square.
+  claim every i, before in old @herd {
+    @herd[i] == before
+      or (before.weight < 5
+        and before.lies_at(@mother)
+        and @mother.toward(direction) == @herd[i].spot)
+  }
+
+  ahead = @mother.toward(direction) else fail Refusal.open_sea
+  match @slab.ground(ahead) {
+    :hummock => fail Refusal.hummock
+    :water => if @slab.is_ice(@mother) { fail Refusal.stays_on_ice }
+    :ice => {}
+  }
+
+  var shift: Shift? = none
+  if @find_walrus(ahead) is some(who) {
+    if @herd[who].weight >= mother_weight { fail Refusal.too_heavy(@herd[who].weight) }
+    beyond = ahead.toward(direction) else panic("there is water all around the ice")
+    if not @has_room(beyond) { fail Refusal.no_room }
+    @herd[who] = @herd[who].moved_to(beyond, @slab)
+    shift = Shift { who, cause: :shove(direction), from: ahead, to: beyond }
+  }
+
+  (@mother, @calf) = (ahead, @mother)
+  shift
+}
+
+fn Walrus.moved_to(self, spot: Spot, slab: Slab) -> Walrus {
+  Walrus { weight: @weight, spot, state: if slab.is_ice(spot) { @state } else { :swimming } }
 }
