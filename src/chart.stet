@@ -15,6 +15,12 @@ pub const center = Spot { east: 0, south: 0 }
 // Every square, in reading order.
 pub const all_spots: List<Spot> = list_spots()
 
+pub proof fn is_listed(spot: Spot) {
+  claim all_spots.has(spot)
+
+  prove all_spots[(spot.south + sea_reach) * 9 + spot.east + sea_reach] == spot
+}
+
 fn list_spots() -> List<Spot> {
   var spots = List<Spot>()
   for south in -sea_reach..=sea_reach {
@@ -36,6 +42,11 @@ pub fn Spot.toward(self, direction: Direction) -> Spot? {
   east = try Offset.of(@east + direction.eastward)
   south = try Offset.of(@south + direction.southward)
   Spot { east, south }
+}
+
+// How far the square lies from the center in that direction.
+pub fn Spot.distance_toward(self, direction: Direction) -> Int {
+  @east * direction.eastward + @south * direction.southward
 }
 
 // A hummock is a ridge of ice that nobody can cross.
@@ -64,3 +75,9 @@ pub fn Slab.ground(self, spot: Spot) -> Ground {
 }
 
 pub fn Slab.is_ice(self, spot: Spot) -> Bool { @ground(spot) is :ice }
+
+// Whether it's ice that a swimmer can reach. Water at a corner doesn't count.
+pub fn Slab.is_edge(self, spot: Spot) -> Bool {
+  @is_ice(spot)
+    and Direction.all.any(way => spot.toward(way) is some(next) and @ground(next) is :water)
+}

@@ -1,5 +1,5 @@
 // A floe with its walruses, and the rules by which they move.
-import ./chart { Direction, Slab, Spot }
+import ./chart { Direction, Slab, Spot, all_spots }
 import ./tilt { Grip, Tilt }
 
 pub const mother_weight = 5
@@ -148,3 +148,140 @@ pub fn Floe.move_mother(edit self, direction: Direction) -> Shift? {
 fn Walrus.moved_to(self, spot: Spot, slab: Slab) -> Walrus {
   Walrus { weight: @weight, spot, state: if slab.is_ice(spot) { @state } else { :swimming } }
 }
+
+// Returns the next thing that the tilt does, or none if the floe is at rest. All sliding comes
+// before any hauling out, though a walrus who hauls out can start it again.
+pub fn Floe.next_shift(self) -> Shift? { @next_slide() else @next_haul_out() }
+
+fn Floe.can_slide(self, walrus: Walrus, downhill: Direction) -> Bool {
+  walrus.state is :asleep and walrus.spot.toward(downhill) is some(below) and @has_room(below)
+}
+
+// The sleeper who is farthest downhill goes first, and ties go in reading order. It moves one
+// square, which keeps it first in line until something stops it.
+fn Floe.next_slide(self) -> Shift? {
+  claim (result is none)
+    == (@tilt().downhill(@grip) is not some(way)
+      or not @herd.any(walrus => @can_slide(walrus, way)))
+  claim if result is some(shift) {
+    shift.who < @herd.size
+      and shift.cause is :slide(way)
+      and @tilt().downhill(@grip) == way
+      and @can_slide(@herd[shift.who], way)
+      and shift.from == @herd[shift.who].spot
+      and shift.from.toward(way) == shift.to
+      and every other in @herd {
+        if @can_slide(other, way) { slides_no_later(shift.from, other.spot, way) }
+      }
+  }
+
+  downhill = try @tilt().downhill(@grip)
+  who = try @herd.find_max_by(walrus => {
+    spot = walrus.spot
+    (@can_slide(walrus, downhill), spot.distance_toward(downhill), -spot.south, -spot.east)
+  })
+
+  if not @can_slide(@herd[who], downhill) { return none }
+
+  from = @herd[who].spot
+  to = from.toward(downhill) else panic("a sleeper that can slide has a square below it")
+  Shift { who, cause: :slide(downhill), from, to }
+}
+
+spec fn slides_no_later(a: Spot, b: Spot, downhill: Direction) -> Bool {
+  match downhill {
+    :north => a.south < b.south or (a.south == b.south and a.east <= b.east)
+    :south => a.south > b.south or (a.south == b.south and a.east <= b.east)
+    :west => a.east < b.east or (a.east == b.east and a.south <= b.south)
+    :east => a.east > b.east or (a.east == b.east and a.south <= b.south)
+  }
+}
+
+fn Floe.is_free_edge(self, spot: Spot) -> Bool { @slab.is_edge(spot) and @is_free_ice(spot) }
+
+// The heaviest swimmer goes first, to the lowest free edge. Ties between edges go in reading order.
+// If no edge is free, the swimmers wait.
+fn Floe.next_haul_out(self) -> Shift? {
+  claim if result is none {
+    @herd.all(walrus => walrus.is_on_ice()) or every spot: Spot { not @is_free_edge(spot) }
+  }
+
+  claim if result is some(shift) {
+    shift.who < @herd.size
+      and shift.cause is :haul_out
+      and @herd[shift.who].state is :swimming
+      and @is_free_edge(shift.to)
+  }
+
+  claim if result is some(shift) {
+    every spot: Spot {
+      if @is_free_edge(spot) { @tilt().depth(spot) <= @tilt().depth(shift.to) }
+    }
+  }
+
+  who = try @herd.find_max_by(walrus => (not walrus.is_on_ice(), walrus.weight))
+  if @herd[who].is_on_ice() { return none }
+
+  lean = @tilt()
+  prove every spot: Spot { all_spots.has(spot) } by { chart.is_listed(spot) }
+  to = try all_spots.filter(spot => @is_free_edge(spot)).max_by(spot => lean.depth(spot))
+  Shift { who, cause: :haul_out, from: @herd[who].spot, to }
+}
+
+// Makes the next shift and returns it, or returns none if the floe is at rest.
+pub fn Floe.advance(edit self) -> Shift? {
+  claim result == (old self).next_shift()
+  claim @slab == old @slab and @grip == old @grip and same_animals(@herd, old @herd)
+  claim @mother == old @mother and @calf == old @calf
+  claim if result is some(shift) {
+    @herd[shift.who].spot == shift.to
+      and every i, before in old @herd { i == shift.who or @herd[i] == before }
+  } else {
+    self == old self
+  }
+
+  // This is why sliding ends. A walrus only ever goes from asleep to swimming to awake, and a shift
+  // that changes nobody's state makes the tilt steeper, which can't go on for ever.
+  claim if result is not none {
+    changes_left(@herd) < changes_left(old @herd)
+      or (changes_left(@herd) == changes_left(old @herd)
+        and steepness(@tilt()) > steepness((old self).tilt()))
+  }
+
+  shift = try @next_shift()
+  walrus = @herd[shift.who]
+  @herd[shift.who] = if shift.cause is :haul_out {
+    Walrus { weight: walrus.weight, spot: shift.to, state: :awake }
+  } else {
+    walrus.moved_to(shift.to, @slab)
+  }
+
+  shift
+}
+
+// Lets the floe come to rest, and returns all that happened, in order.
+pub fn Floe.settle(edit self) -> List<Shift> {
+  claim terminates
+  claim @next_shift() is none
+  claim @slab == old @slab and @grip == old @grip and same_animals(@herd, old @herd)
+  claim @mother == old @mother and @calf == old @calf
+
+  var shifts = List<Shift>()
+  loop {
+    decreases (changes_left(@herd), 2 * tilt.max_lean - steepness(@tilt()))
+
+    shifts.push(@advance() else return shifts)
+  }
+}
+
+spec fn changes_left(herd: [Walrus]) -> Int {
+  claim result >= 0
+
+  herd.sum(walrus => match walrus.state {
+    :asleep => 2
+    :swimming => 1
+    :awake => 0
+  })
+}
+
+spec fn steepness(lean: Tilt) -> Int { lean.east.abs() + lean.south.abs() }

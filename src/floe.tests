@@ -81,3 +81,64 @@ test "each kind of move that's refused says why" {
   expect after_move("c~ M . . .", :west) fails :stays_on_ice
   expect after_move("M~ c~ ~ . . . ~ ~ ~", :west) fails :open_sea
 }
+
+// Returns the picture once the floe has come to rest.
+fn at_rest(drawing: Str, grip: Grip) -> Text {
+  var settled = floe_of(drawing, grip)
+  _ = settled.settle()
+  rows = drawing.lines()
+  var lines = List<Text>()
+  for row, line in rows {
+    lines.push(settled.row(row - rows.size / 2, line.words().count()))
+  }
+
+  lines.join("\n")
+}
+
+// Returns the weights of those who moved, in order, with one for each square.
+fn movers(drawing: Str, grip: Grip) -> List<Int> {
+  var settled = floe_of(drawing, grip)
+  shifts = settled.settle()
+  shifts.map(shift => Int(settled.herd[shift.who].weight))
+}
+
+test "nobody slides until the tilt reaches the grip" {
+  expect at_rest(". . 7 . . c M", 11) == ". . 7 . . c M"
+  expect at_rest(". . 7 . . c M", 10) == ". . . . 7 c M"
+}
+
+test "a slide stops at a hummock, and a walrus who is awake holds on" {
+  expect at_rest("2 . # 3! . c M", 5) == ". 2 # 3! . c M"
+}
+
+test "the sleeper farthest downhill goes first, all the way, and ties go in reading order" {
+  expect movers("1 2 . . #\n. . . c M\n. 3 4 . #", 3) == [4, 2, 2, 3, 1, 1]
+}
+
+test "a sleeper who slides off hauls out at the lowest edge, awake" {
+  expect at_rest(". . . . .\n. . 7 . .\n. . . c M", 10) == ". . . . .\n. . . . 7!\n. . . c M"
+}
+
+test "a splash can level the floe, and then the rest stay put" {
+  expect at_rest("c M . 2 . . 9", 14) == "c M 9! 2 . . ."
+}
+
+test "hauling out can start the sliding again" {
+  // The 9 falls in to the east, and comes back in the northwest, so the 2 slides west.
+  expect at_rest(". . 2 . .\nc~ M~ . . 9\n. . . . .", 15) == "9! 2 . . .\nc~ M~ . . .\n. . . . ."
+}
+
+test "on a level floe, a swimmer takes the first edge in reading order" {
+  expect at_rest("c~ M~ . . . . 9", 10) == "c~ M~ 9! . . . ."
+}
+
+test "a swimmer waits while no edge is free" {
+  var crowded = floe_of("# # # # #\n# c M . 2\n# # # # #")
+  _ = crowded.move_mother(:east)
+  _ = crowded.move_mother(:east)
+  expect crowded.settle().is_empty() and crowded.herd[0].state is :swimming
+  _ = crowded.move_mother(:west)
+  expect crowded.settle().is_empty()
+  _ = crowded.move_mother(:west)
+  expect crowded.settle().size == 1 and crowded.row(0, 5) == "# . M c 2!"
+}
