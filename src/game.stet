@@ -1,0 +1,67 @@
+// One floe being played: whole turns, and the history that undo goes back through.
+import ./chart { Direction, center }
+import ./floe { Floe, Shift, same_animals }
+
+// All that one move does. The gauge looks at these, and the game plays them.
+pub data Turn {
+  shove: Shift?,
+  moved: Floe,  // after the mother's move, and before the tilt has acted
+  shifts: List<Shift>,
+  settled: Floe,
+}
+
+pub fn take_turn(before: Floe, direction: Direction) -> Turn {
+  claim terminates
+  claim if succeeds {
+    result.settled.next_shift() is none and same_animals(result.settled.herd, before.herd)
+  }
+
+  var moved = before
+  shove = moved.move_mother(direction)
+  var settled = moved
+  shifts = settled.settle()
+  Turn { shove, moved, shifts, settled }
+}
+
+pub fn is_solved(floe: Floe) -> Bool { floe.calf == center }
+
+pub data Position { floe: Floe, moves: Size }
+
+pub type Game {
+  pub readonly start: Floe,
+  pub readonly now: Position,
+  pub readonly past: List<Position> = [],
+}
+
+pub fn Game.new(start: Floe) -> Game { Game { start, now: Position { floe: start, moves: 0 } } }
+
+pub fn Game.play(edit self, direction: Direction) -> Turn {
+  claim if fails { self == old self }
+  claim if succeeds {
+    @past == old @past + [old @now] and @now.moves == old @now.moves + 1
+  }
+
+  claim if succeeds {
+    result == take_turn(old @now.floe, direction) and @now.floe == result.settled
+  }
+
+  turn = take_turn(@now.floe, direction)
+  @go_to(Position { floe: turn.settled, moves: @now.moves + 1 })
+  turn
+}
+
+// Starting again can be undone, like a move.
+pub fn Game.restart(edit self) {
+  if @now.moves > 0 { @go_to(Position { floe: @start, moves: 0 }) }
+}
+
+fn Game.go_to(edit self, take next: Position) { @past.push(replace(edit @now, next)) }
+
+// Returns false if there's nothing to undo.
+pub fn Game.undo(edit self) -> Bool {
+  claim result == not (old @past).is_empty()
+  claim if result { @past + [@now] == old @past } else { self == old self }
+
+  @now = @past.pop() else return false
+  true
+}
