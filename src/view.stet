@@ -4,6 +4,7 @@ import extra/tui { Frame, Key, Run, Style }
 import ./app { App }
 import ./board
 import ./chart { Direction }
+import ./gauge
 import ./words
 
 const columns = 80
@@ -54,6 +55,11 @@ fn draw_screen(app: App) -> Frame {
   var frame = Frame.new((columns, rows))
   draw_title(edit frame, app)
   frame.put_frame(0, board_row, board.draw(app.game().now.floe))
+  frame.put_frame(
+    columns - gauge.columns,
+    board_row,
+    gauge.draw(app.game().now.floe, not app.is_won()),
+  )
   for row, line in tui.wrap([message(app)], columns) { frame.put_row(0, message_row + row, line) }
   frame.put_row(0, keys_row, key_help.flat_map(((key, action)) => key_runs(key, action)))
   frame

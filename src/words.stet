@@ -1,5 +1,30 @@
 // How the game's events are put to the player.
+import ./chart { Direction }
 import ./floe { Refusal, mother_weight }
+import ./tilt { Tilt }
+
+pub table arrow(direction: Direction) -> Str {
+  :north => "↑"
+  :south => "↓"
+  :west  => "←"
+  :east  => "→"
+}
+
+// As in "E12  N3  ", which is always nine columns wide.
+pub fn reading(lean: Tilt) -> Text { "{axis(lean.east, "W", "E")} {axis(lean.south, "N", "S")}" }
+
+fn axis(lean: Int, negative: Str, positive: Str) -> Text {
+  side = if lean < 0 { negative } else if lean > 0 { positive } else { " " }
+  "{side}{lean.abs()}".pad_end(4)
+}
+
+pub table short_refusal(reason: Refusal) -> Str {
+  :open_sea     => "open sea"
+  :hummock      => "hummock"
+  :stays_on_ice => "water"
+  :too_heavy(_) => "too heavy"
+  :no_room      => "no room"
+}
 
 pub fn refusal(reason: Refusal) -> Text {
   match reason {
