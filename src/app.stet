@@ -9,10 +9,13 @@ pub type LevelIndex = Int where 0 <= it < levels.size
 pub type App {
   games: List<Game>,  // one for each level, so that leaving a floe loses nothing
   pub readonly current: LevelIndex = 0,
+  pub readonly best: List<Size?>,  // the fewest moves in which each level has been solved
   pub readonly refusal: Refusal? = none,
-} where games.size == levels.size
+} where games.size == levels.size and best.size == levels.size
 
-pub fn App.new() -> App { App { games: levels.map(level => Game(level.floe())) } }
+pub fn App.new() -> App {
+  App { games: levels.map(level => Game(level.floe())), best: List.filled(levels.size, none) }
+}
 
 pub fn App.level(self) -> read Level { levels[@current] }
 pub fn App.game(self) -> read Game { @games[@current] }
@@ -25,6 +28,11 @@ pub fn App.move(edit self, direction: Direction) {
     @refusal = refusal
     return
   }
+
+  if @is_won() {
+    moves = @game().now.moves
+    @best[@current] = min(@best[@current] else moves, moves)
+  }
 }
 
 pub fn App.undo(edit self) {
@@ -35,4 +43,18 @@ pub fn App.undo(edit self) {
 pub fn App.restart(edit self) {
   @refusal = none
   @games[@current].restart()
+}
+
+// The last floe is followed by the first.
+pub fn App.change_floe(edit self, step: Int) {
+  @refusal = none
+  @current = (@current + step).floor_mod(levels.size)
+}
+
+pub fn App.is_all_solved(self) -> Bool { @best.all(moves => moves is not none) }
+
+// After a win, goes on to the next floe that hasn't been solved, if there is one.
+pub fn App.go_on(edit self) {
+  if not @is_won() or @is_all_solved() { return }
+  while @best[@current] is not none { @change_floe(1) }
 }

@@ -5,6 +5,7 @@ import ./app { App }
 import ./board
 import ./chart { Direction }
 import ./gauge
+import ./levels { levels }
 import ./words
 
 const columns = 80
@@ -15,7 +16,13 @@ const board_row = 1
 const message_row = board_row + board.rows
 const keys_row = rows - 1
 
-const key_help = [("arrows", "move"), ("u", "undo"), ("r", "restart"), ("q", "quit")]
+const key_help = [
+  ("arrows", "move"),
+  ("u", "undo"),
+  ("r", "restart"),
+  ("n/p", "next/previous floe"),
+  ("q", "quit"),
+]
 
 table keys_for(direction: Direction) -> [Key; 3] {
   :north => [:up, :char('w'), :char('k')]
@@ -34,6 +41,9 @@ pub fn show(edit app: App) {
 
   if is_any_pressed([:char('u'), :char('z'), :backspace]) { app.undo() }
   if ui.is_pressed(:char('r')) { app.restart() }
+  if ui.is_pressed(:char('n')) { app.change_floe(1) }
+  if ui.is_pressed(:char('p')) { app.change_floe(-1) }
+  if ui.is_pressed(:enter) { app.go_on() }
   if ui.is_pressed(:char('q')) { ui.quit() }
 }
 
@@ -69,16 +79,44 @@ fn draw_title(edit frame: Frame, app: App) {
   frame.put(0, 0, "{app.current + 1}. {app.level().name}", Style { bold: true })
   score = "moves {app.game().now.moves}  par {app.level().par}"
   frame.put(columns - score.size, 0, score, Style {})
+
+  // A mark for each floe, ending where the board does.
+  for index, best in app.best {
+    mark = if best is none { "·" } else if best == levels[index].par { "*" } else { "o" }
+    style = Style {
+      color: if best is none { :usual } else { :yellow },
+      reverse: index == app.current,
+    }
+
+    frame.put(board.columns - levels.size + index, 0, mark, style)
+  }
 }
 
 fn message(app: App) -> Run {
   if app.is_won() {
-    Run { text: "Your calf is in the sun!", style: Style { color: :yellow, bold: true } }
+    Run { text: congratulations(app), style: Style { color: :yellow, bold: true } }
   } else if app.refusal is some(reason) {
     Run { text: words.refusal(reason), style: Style { color: :red, bold: true } }
   } else {
     Run { text: app.level().hint }
   }
+}
+
+fn congratulations(app: App) -> Text {
+  spare_moves = app.game().now.moves - app.level().par
+  verdict = if spare_moves == 0 {
+    "It can't be done in fewer moves."
+  } else {
+    "It can be done in {spare_moves.with_noun("move", "moves")} fewer."
+  }
+
+  next = if app.is_all_solved() {
+    "That's every floe. Time for a nap."
+  } else {
+    "Press Enter for the next floe."
+  }
+
+  "Your calf is in the sun! {verdict}\n{next}"
 }
 
 fn key_runs(key: Str, action: Str) -> List<Run> {
