@@ -1,7 +1,8 @@
 // Draws the sea, the slab and the walruses. Everything can be told apart without color.
 import extra/tui { Color, Frame, Style }
 import ./chart { Spot, all_spots, center, sea_reach }
-import ./floe { Floe, Walrus, mother_weight }
+import ./floe { Floe, Shift, Walrus, mother_weight }
+import ./words
 
 const square_columns = 5
 const square_rows = 2
@@ -14,13 +15,16 @@ const sunlight = Color.rgb(255, 214, 80)
 const sunbeam = Color.rgb(214, 120, 0)
 const shadow = Color.rgb(96, 132, 164)
 const ivory = Color.rgb(255, 250, 235)
+const alarm = Color.rgb(210, 20, 20)
 const light_hide = Color.rgb(176, 112, 56)
 const heavy_hide = Color.rgb(72, 46, 38)
 const family_hide = Color.rgb(200, 56, 110)
 
-pub fn draw(floe: Floe) -> Frame {
+// Each slide among `shifts` leaves a trail.
+pub fn draw(floe: Floe, shifts: [Shift]) -> Frame {
   var frame = Frame.new((columns, rows))
   for spot in all_spots { draw_ground(edit frame, floe, spot) }
+  for shift in shifts { draw_trail(edit frame, floe, shift) }
   for walrus in floe.herd { draw_walrus(edit frame, floe, walrus) }
   draw_animal(edit frame, floe, floe.mother, family_hide, "^m^", "M")
   draw_calf(edit frame, floe)
@@ -62,6 +66,17 @@ fn draw_ground(edit frame: Frame, floe: Floe, spot: Spot) {
   put(edit frame, spot, 0, 1, bottom, style)
 }
 
+fn draw_trail(edit frame: Frame, floe: Floe, shift: Shift) {
+  match shift.cause {
+    :slide(downhill) => {
+      style = Style { color: sea, background: ground_color(floe, shift.from), bold: true }
+      put(edit frame, shift.from, 2, 1, words.arrow(downhill), style)
+    }
+    :haul_out => put(edit frame, shift.from, 1, 1, "≈≈≈", Style { color: ivory, background: sea })
+    :shove(_) => {}
+  }
+}
+
 fn draw_walrus(edit frame: Frame, floe: Floe, walrus: Walrus) {
   hide = if walrus.weight < mother_weight { light_hide } else { heavy_hide }
   face = match walrus.state {
@@ -71,6 +86,10 @@ fn draw_walrus(edit frame: Frame, floe: Floe, walrus: Walrus) {
   }
 
   draw_animal(edit frame, floe, walrus.spot, hide, face, "{walrus.weight}")
+  if walrus.state is :awake {
+    style = Style { color: alarm, background: ground_color(floe, walrus.spot), bold: true }
+    put(edit frame, walrus.spot, 4, 0, "!", style)
+  }
 }
 
 // `label` goes between the tusks.

@@ -6,21 +6,28 @@ import ./board
 import ./chart { Direction }
 import ./gauge
 import ./levels { levels }
+import ./replay { Replay }
 import ./words
 
 const columns = 80
 const rows = 24
 
-// From the top: the title, the board, two rows of message, two spare rows and the keys.
+// From the top: the title, the board, the story of the last move, a message and the keys.
 const board_row = 1
-const message_row = board_row + board.rows
+const story_row = board_row + board.rows
+const message_row = story_row + 2
 const keys_row = rows - 1
+
+// A slide is quick, and the pause before the next walrus moves makes their order plain.
+const time_per_square = 90ms
+const time_between_walruses = 400ms
 
 const key_help = [
   ("arrows", "move"),
   ("u", "undo"),
   ("r", "restart"),
-  ("n/p", "next/previous floe"),
+  ("space", "watch again"),
+  ("n/p", "other floes"),
   ("q", "quit"),
 ]
 
@@ -41,10 +48,17 @@ pub fn show(edit app: App) {
 
   if is_any_pressed([:char('u'), :char('z'), :backspace]) { app.undo() }
   if ui.is_pressed(:char('r')) { app.restart() }
+  if ui.is_pressed(:char(' ')) { app.watch_again() }
   if ui.is_pressed(:char('n')) { app.change_floe(1) }
   if ui.is_pressed(:char('p')) { app.change_floe(-1) }
   if ui.is_pressed(:enter) { app.go_on() }
   if ui.is_pressed(:char('q')) { ui.quit() }
+  if app.replay is some(replay) and replay.is_playing() {
+    delay = if replay.is_mid_slide() { time_per_square } else { time_between_walruses }
+
+    // Each name is a timer of its own, so each shift gets its full delay.
+    if ui.after("shift {app.game().now.moves} {replay.shown.size}", delay) { app.show_next_shift() }
+  }
 }
 
 fn is_any_pressed(keys: [Key]) -> Bool { keys.any(key => ui.is_pressed(key)) }
@@ -64,12 +78,11 @@ fn draw_centered(edit frame: Frame, app: App) {
 fn draw_screen(app: App) -> Frame {
   var frame = Frame.new((columns, rows))
   draw_title(edit frame, app)
-  frame.put_frame(0, board_row, board.draw(app.game().now.floe))
-  frame.put_frame(
-    columns - gauge.columns,
-    board_row,
-    gauge.draw(app.game().now.floe, not app.is_won()),
-  )
+  shifts = if app.replay is some(replay) { replay.shown } else { [] }
+  frame.put_frame(0, board_row, board.draw(app.shown_floe(), shifts))
+  can_move = not app.is_won() and not app.is_sliding()
+  frame.put_frame(columns - gauge.columns, board_row, gauge.draw(app.shown_floe(), can_move))
+  if app.replay is some(replay) { draw_story(edit frame, replay) }
   for row, line in tui.wrap([message(app)], columns) { frame.put_row(0, message_row + row, line) }
   frame.put_row(0, keys_row, key_help.flat_map(((key, action)) => key_runs(key, action)))
   frame
@@ -92,8 +105,17 @@ fn draw_title(edit frame: Frame, app: App) {
   }
 }
 
+// If the story is too long for its rows, its start scrolls away.
+fn draw_story(edit frame: Frame, replay: Replay) {
+  events = replay.story().map(shift => words.event(shift, replay.floe))
+  lines = tui.wrap([Run { text: events.join(" › "), style: Style { color: :cyan } }], columns)
+  for row, line in lines.last_items(message_row - story_row) {
+    frame.put_row(0, story_row + row, line)
+  }
+}
+
 fn message(app: App) -> Run {
-  if app.is_won() {
+  if app.is_won() and not app.is_sliding() {
     Run { text: congratulations(app), style: Style { color: :yellow, bold: true } }
   } else if app.refusal is some(reason) {
     Run { text: words.refusal(reason), style: Style { color: :red, bold: true } }

@@ -5,11 +5,37 @@ const up = "\x1b[A"
 const down = "\x1b[B"
 const right = "\x1b[C"
 
-// Returns the text on the screen after these keys are typed.
+type Player { app: App, session: ui.Session }
+
+fn Player.new(size: (Int, Int) = (80, 24)) -> Player {
+  Player { app: App.new(), session: ui.Session.new(size) }
+}
+
+fn Player.look(edit self) -> Text {
+  @session.render((edit provider) => with ui.View = edit provider { show(edit @app) }).text()
+}
+
+fn Player.press(edit self, keys: Str) -> Text {
+  @session.send_keys(keys)
+  @look()
+}
+
+// Returns each screen that's shown until nothing more is due.
+fn Player.watch(edit self) -> List<Text> {
+  var screens: List<Text> = [@look()]
+  while @session.next_timeout() is some(delay) {
+    @session.advance(delay)
+    screens.push(@look())
+  }
+
+  screens
+}
+
+// Returns the text on the screen after these keys are typed, once everything has come to rest.
 fn screen_after(keys: Str, size: (Int, Int) = (80, 24)) -> Text {
-  var app = App.new(), session = ui.Session.new(size)
-  session.send_keys(keys)
-  session.render((edit provider) => with ui.View = edit provider { show(edit app) }).text()
+  var player = Player(size)
+  _ = player.press(keys)
+  player.watch().last() else panic("there is always a screen")
 }
 
 test "the first screen has the floe, its hint and the keys" {
@@ -75,4 +101,52 @@ test "the whole game can be played through" {
 
 test "every hint fits in its two rows" {
   expect levels.all(level => tui.wrap([Run { text: level.hint }], columns).size <= 2)
+}
+
+// On the sixth floe, these keys shove a 2 into the sea, and so set off a chain of slides.
+const avalanche = "nnnnnddddd"
+
+test "slides are shown one square at a time, and told in order" {
+  var player = Player()
+  _ = player.press(avalanche)
+  screens = player.watch()
+  story = screens[screens.size - 1].lines()[story_row..message_row].join(" ")
+  expect story.split_text(" › ").list() == [
+    "2 is shoved east, splash!",
+    "2 hauls out",
+    "9 slides east, splash!",
+    "9 hauls out",
+    "6 slides south, splash!",
+    "6 hauls out",
+    "6 slides south",
+  ]
+  expect screens.size == 7
+  expect not screens[0].contains("slides east") and not screens[0].contains("steady")
+  for at in 1..screens.size { expect screens[at] != screens[at - 1] }
+}
+
+test "space shows the same slides again" {
+  var player = Player()
+  _ = player.press(avalanche)
+  first_time = player.watch()
+  _ = player.press(" ")
+  expect player.watch() == first_time
+}
+
+test "a key that's pressed during a slide acts as it would have afterward" {
+  key = each("w", "s", "a", "d", "u", "r", "n")
+  var patient = Player()
+  _ = patient.press(avalanche)
+  _ = patient.watch()
+  _ = patient.press(key)
+  expect patient.watch().last() == screen_after(avalanche + key)
+}
+
+test "whatever is pressed, the screen ends up showing the game as it stands" (choices: List<u8>) {
+  var player = Player()
+  _ = player.press("n".repeat(choices.size % levels.size))
+  keys = "wasdwasdwasdur np\r".char_list()
+  for choice in choices.first_items(40) { _ = player.press("{keys[choice % keys.size]}") }
+  _ = player.watch()
+  expect player.app.shown_floe() == player.app.game().now.floe
 }

@@ -1,6 +1,6 @@
 // How the game's events are put to the player.
 import ./chart { Direction }
-import ./floe { Refusal, mother_weight }
+import ./floe { Floe, Refusal, Shift, mother_weight }
 import ./tilt { Tilt }
 
 pub table arrow(direction: Direction) -> Str {
@@ -33,5 +33,15 @@ pub fn refusal(reason: Refusal) -> Text {
     :stays_on_ice => "You won't take your calf back into the water."
     :too_heavy(weight) => "That walrus weighs {weight}, and you only weigh {mother_weight}."
     :no_room => "There's no room behind that walrus."
+  }
+}
+
+pub fn event(shift: Shift, floe: Floe) -> Text {
+  weight = floe.herd[shift.who].weight
+  splash = if floe.slab.is_ice(shift.to) { "" } else { ", splash!" }
+  match shift.cause {
+    :shove(direction) => "{weight} is shoved {direction.name}{splash}"
+    :slide(downhill) => "{weight} slides {downhill.name}{splash}"
+    :haul_out => "{weight} hauls out"
   }
 }

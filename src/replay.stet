@@ -1,0 +1,39 @@
+// Shows a turn one shift at a time. The game itself has already reached the end of that turn.
+import ./floe { Floe, Shift }
+import ./game { Turn }
+
+pub type Replay { turn: Turn, pub readonly floe: Floe, pub readonly shown: List<Shift> = [] }
+
+pub fn Replay.new(take turn: Turn) -> Replay { Replay { floe: copy turn.moved, turn } }
+
+pub fn Replay.rewind(edit self) { (@floe, @shown) = (@turn.moved, []) }
+pub fn Replay.is_playing(self) -> Bool { @shown.size < @turn.shifts.size }
+
+pub fn Replay.advance(edit self) {
+  if @floe.advance() is some(shift) { @shown.push(shift) }
+}
+
+// Whether the next shift is one more square of the slide that was shown last.
+pub fn Replay.is_mid_slide(self) -> Bool {
+  @shown.last() is some(last)
+    and @turn.shifts.get(@shown.size) is some(next)
+    and continues(last, next)
+}
+
+fn continues(first: Shift, second: Shift) -> Bool {
+  first.who == second.who and first.cause == second.cause
+}
+
+// What has been shown so far, starting with the shove. Each whole slide is one item.
+pub fn Replay.story(self) -> List<Shift> {
+  var story: List<Shift> = if @turn.shove is some(shove) { [shove] } else { [] }
+  for shift in @shown {
+    if edit story.last() is some(last) and continues(last, shift) {
+      last.to = shift.to
+    } else {
+      story.push(shift)
+    }
+  }
+
+  story
+}
