@@ -13,6 +13,7 @@ pub type App {
   pub readonly best: List<Size?>,  // the fewest moves in which each level has been solved
   pub readonly refusal: Refusal? = none,
   pub readonly replay: Replay? = none,  // of the latest move
+  pub is_reading_rules: Bool = false,
 } where games.size == levels.size and best.size == levels.size
 
 pub fn App.new() -> App {

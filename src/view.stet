@@ -7,6 +7,7 @@ import ./chart { Direction }
 import ./gauge
 import ./levels { levels }
 import ./replay { Replay }
+import ./rules_page
 import ./words
 
 const columns = 80
@@ -26,8 +27,9 @@ const key_help = [
   ("arrows", "move"),
   ("u", "undo"),
   ("r", "restart"),
-  ("space", "watch again"),
+  ("space", "replay"),
   ("n/p", "other floes"),
+  ("?", "rules"),
   ("q", "quit"),
 ]
 
@@ -42,6 +44,17 @@ table keys_for(direction: Direction) -> [Key; 3] {
 pub fn show(edit app: App) {
   ui.canvas((edit frame) => draw_centered(edit frame, app))
 
+  if ui.is_pressed(:char('q')) { ui.quit() }
+  if ui.is_pressed(:char('?')) { app.is_reading_rules = not app.is_reading_rules }
+  if app.is_reading_rules {
+    if ui.is_pressed(:escape) { app.is_reading_rules = false }
+  } else {
+    handle_game_keys(edit app)
+    show_slides(edit app)
+  }
+}
+
+fn handle_game_keys(edit app: App) {
   for direction in Direction.all {
     if is_any_pressed(keys_for(direction)) { app.move(direction) }
   }
@@ -52,7 +65,9 @@ pub fn show(edit app: App) {
   if ui.is_pressed(:char('n')) { app.change_floe(1) }
   if ui.is_pressed(:char('p')) { app.change_floe(-1) }
   if ui.is_pressed(:enter) { app.go_on() }
-  if ui.is_pressed(:char('q')) { ui.quit() }
+}
+
+fn show_slides(edit app: App) {
   if app.replay is some(replay) and replay.is_playing() {
     delay = if replay.is_mid_slide() { time_per_square } else { time_between_walruses }
 
@@ -71,11 +86,12 @@ fn draw_centered(edit frame: Frame, app: App) {
 
     for row, line in tui.wrap([request], frame.columns) { frame.put_row(0, row, line) }
   } else {
-    frame.put_frame((frame.columns - columns) / 2, (frame.rows - rows) / 2, draw_screen(app))
+    page = if app.is_reading_rules { rules_page.draw((columns, rows)) } else { draw_game(app) }
+    frame.put_frame((frame.columns - columns) / 2, (frame.rows - rows) / 2, page)
   }
 }
 
-fn draw_screen(app: App) -> Frame {
+fn draw_game(app: App) -> Frame {
   var frame = Frame.new((columns, rows))
   draw_title(edit frame, app)
   shifts = if app.replay is some(replay) { replay.shown } else { [] }

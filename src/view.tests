@@ -150,3 +150,12 @@ test "whatever is pressed, the screen ends up showing the game as it stands" (ch
   _ = player.watch()
   expect player.app.shown_floe() == player.app.game().now.floe
 }
+
+test "? shows the rules in full, and the game waits behind them" {
+  page = screen_after("?")
+  expect page.contains("never slides")
+    and page.contains("again.\n\n")
+    and page.contains("to go back")
+  expect screen_after("d?dur?") == screen_after("d")
+  expect screen_after("?\x1b") == screen_after("")
+}
