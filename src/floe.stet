@@ -117,6 +117,17 @@ pub fn Floe.move_mother(edit self, direction: Direction) -> Shift? {
     succeeds
   }
 
+  // She can always shove a lighter neighbor who has room behind it.
+  claim every neighbor in old @herd {
+    if neighbor.weight < 5
+        and neighbor.is_on_ice()
+        and (old @mother).toward(direction) == neighbor.spot
+        and neighbor.spot.toward(direction) is some(behind)
+        and (old self).has_room(behind) {
+      succeeds
+    }
+  }
+
   // Only a lighter neighbor, who is in her way, is moved, and by just one square.
   claim every i, before in old @herd {
     @herd[i] == before
@@ -211,6 +222,7 @@ fn Floe.next_haul_out(self) -> Shift? {
       and shift.cause is :haul_out
       and @herd[shift.who].state is :swimming
       and @is_free_edge(shift.to)
+      and every other in @herd { other.is_on_ice() or other.weight <= @herd[shift.who].weight }
   }
 
   claim if result is some(shift) {
@@ -262,7 +274,11 @@ pub fn Floe.advance(edit self) -> Shift? {
 // Lets the floe come to rest, and returns all that happened, in order.
 pub fn Floe.settle(edit self) -> List<Shift> {
   claim terminates
+  claim never panics
   claim @next_shift() is none
+
+  // Nobody is left swimming while there's an edge to climb onto.
+  claim @herd.all(walrus => walrus.is_on_ice()) or every spot: Spot { not @is_free_edge(spot) }
   claim @slab == old @slab and @grip == old @grip and same_animals(@herd, old @herd)
   claim @mother == old @mother and @calf == old @calf
 

@@ -12,6 +12,7 @@ pub data Turn {
 
 pub fn take_turn(before: Floe, direction: Direction) -> Turn {
   claim terminates
+  claim never panics
   claim if succeeds {
     result.settled.next_shift() is none and same_animals(result.settled.herd, before.herd)
   }
@@ -52,6 +53,12 @@ pub fn Game.play(edit self, direction: Direction) -> Turn {
 
 // Starting again can be undone, like a move.
 pub fn Game.restart(edit self) {
+  claim if old @now.moves > 0 {
+    @past == old @past + [old @now] and @now.floe == old @start
+  } else {
+    self == old self
+  }
+
   if @now.moves > 0 { @go_to(Position { floe: @start, moves: 0 }) }
 }
 
