@@ -1,0 +1,41 @@
+#!/usr/bin/env python3
+"""Makes 10,000 moves in the built program, $PROGRAM, and then undoes every one of them."""
+import fcntl
+import os
+import pty
+import select
+import struct
+import subprocess
+import termios
+
+MOVES = 10_000
+
+keyboard, terminal = pty.openpty()
+fcntl.ioctl(terminal, termios.TIOCSWINSZ, struct.pack("4H", 24, 80, 0, 0))
+program = subprocess.Popen([os.environ["PROGRAM"]], stdin=terminal, stdout=terminal)
+os.close(terminal)
+os.set_blocking(keyboard, False)
+
+
+def type_until(keys, expected):
+    """Reads while it types, since the program can't go on while its output is unread."""
+    seen = b""
+    while keys or expected not in seen:
+        readable, writable, _ = select.select([keyboard], [keyboard] if keys else [], [], 30)
+        assert readable or writable, f"it didn't show {expected}"
+        if readable:
+            seen = seen[-8192:] + os.read(keyboard, 65536)
+        if writable:
+            keys = keys[os.write(keyboard, keys[:1024]):]
+            seen = b""
+
+
+try:
+    type_until(b"", b"moves 0 ")
+
+    # The last floe has the largest herd. The mother swims to and fro beside it.
+    type_until(b"p" + b"ad" * (MOVES // 2), b"moves %d " % MOVES)
+    type_until(b"u" * MOVES, b"moves 0 ")
+finally:
+    program.kill()
+    program.wait()
