@@ -11,9 +11,20 @@
 ## Rules that must always hold
 1. Two walruses never occupy the same ice, and no walrus is ever lost.
 2. The tilt is the exact sum of each animal's weight times its distance from the center.
-3. Slides happen one at a time, lowest sleeper first, and always come to an end.
+3. Slides happen one at a time, farthest downhill first, and always come to an end.
 4. The mother only shoves a neighbor who is lighter than she is.
 5. Anyone dunked hauls out at the lowest free edge.
 6. What the gauge says a move will do is what the move does, and undo takes back exactly one move,
    however many have been made.
 7. Every floe can be solved.
+
+## Other rules that a player would notice
+- A key that's pressed during a slide acts at once, as it would have after the slide.
+- A solved floe takes no more moves, until an undo or a restart.
+- Each floe keeps its position and its undo history while another is played.
+- The title row marks a solved floe with `o`, or `*` if it was solved in par. Undo doesn't take a
+  mark away.
+- The gauge says "all hold" when a tilt would be steep, but every sleeper is blocked.
+- A swimmer waits in the water, from turn to turn, while no edge is free. It blocks nobody there.
+- Ice is an edge only if there's water directly north, south, east or west of it.
+- The mother can swim up to four squares from the center along each axis.
