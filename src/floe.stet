@@ -275,7 +275,7 @@ pub fn Floe.advance(edit self) -> Shift? {
 pub fn Floe.settle(edit self) -> List<Shift> {
   claim terminates
   claim never panics
-  claim @next_shift() is none
+  claim @next_shift() is none and @next_slide() is none
 
   // Nobody is left swimming while there's an edge to climb onto.
   claim @herd.all(walrus => walrus.is_on_ice()) or every spot: Spot { not @is_free_edge(spot) }
