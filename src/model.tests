@@ -3,7 +3,7 @@
 import random
 import ./chart { Direction }
 import ./floe { Floe }
-import ./picture
+import ./samples { random_floe }
 
 type Place = (Int, Int)
 type Animal { weight: Int, is_awake: Bool }
@@ -123,31 +123,9 @@ fn model_of(real: Floe) -> Model {
   model
 }
 
-// Draws a floe of any outline, from nearly empty to packed, with the mother just off its west side.
-fn random_picture(edit rng: random.Rng) -> Text {
-  walruses = ["1", "2", "3", "4", "4", "5", "7", "9", "2!", "6!"]
-  crowding = rng.below(11)
-  var rows = List<Text>()
-  for row in 0..7 {
-    var words: List<Text> = [if row == 3 { "M~" } else if row == 4 { "c~" } else { "~" }]
-    for _ in 0..7 {
-      words.push(match rng.below(12) {
-        0 => "~"
-        1 => "#"
-        else => if rng.below(10) < crowding { walruses[rng.below(walruses.size)] } else { "." }
-      })
-    }
-
-    rows.push("{words.join(" ")} ~")
-  }
-
-  rows.join("\n")
-}
-
 test "the rules agree with a plain version of them" (seed: u64) {
   var rng = random.new(seed)
-  drawing = random_picture(edit rng)
-  var real = picture.read(drawing, 1 + rng.below(60))
+  var real = random_floe(edit rng)
   var model = model_of(real)
   for _ in 0..20 {
     way = rng.below(4)

@@ -1,0 +1,47 @@
+import ./onlooker { crop, expect_board_shows, style_at }
+import ./picture
+import ./samples { random_positions }
+
+test "a floe is drawn the same way up as its picture, with a face for each kind of walrus" {
+  drawn = draw(picture.read("3 # ~\nM . 7!\nc~ . .", 99), [])
+  expect crop(drawn.text(), 15, 6, 15, 6) == [
+    "▗-m-▖ ▟▙▗    ~ ",
+    "▟|3|▙▟███▙     ",
+    `▗^m^▖-\|/-▗OmO!`,
+    `▟|M|▙-/|\-▟|7|▙`,
+    " ▄▄▄           ",
+    "≈°m°≈  ·    ·  ",
+  ]
+}
+
+test "every square of the board shows what's there" (seed: u64) {
+  for position in random_positions(seed) { expect_board_shows(draw(position, []).text(), position) }
+}
+
+test "a slide leaves arrows, and hauling out leaves a wake, but neither hides a walrus" {
+  var slid = picture.read("c~ M~ . . 9 . .", 9)
+  shifts = slid.settle()
+  board = draw(slid, shifts).text()
+  expect crop(board, 15, 9, 30, 1) == [`▟|9|▙-/|\-  →    →    →   ≈≈≈ `]
+  expect_board_shows(board, slid)
+}
+
+test "just those whom the mother can shove have the lighter hide" {
+  weight = each(1..=9)
+  hide = style_at(draw(picture.read("c {weight} M", 99), []), 22, 9).background
+  expect hide == if weight <= 4 { light_hide } else { heavy_hide }
+}
+
+// The ice loses red as it turns blue.
+fn red_at(board: Frame, east: Int, south: Int) -> u8 {
+  color = style_at(board, 20 + 5 * east, 9 + 2 * south).background
+  :rgb(red, _, _) = color else panic("the ice has no color")
+  red
+}
+
+test "the ice is bluer on the low side" {
+  // It's lowest in the northeast.
+  board = draw(picture.read("c~ . 9\n. . .\nM~ . .", 20), [])
+  expect red_at(board, 1, 0) < red_at(board, -1, 0)
+  expect red_at(board, 0, -1) < red_at(board, 0, 1)
+}
