@@ -3,7 +3,7 @@ import extra/tui { Color, Frame, Style }
 import ./chart { Direction }
 import ./floe { Floe }
 import ./game { Turn, take_turn }
-import ./tilt { Grip }
+import ./tilt { Grip, Tilt }
 import ./words
 
 pub const columns = 33
@@ -82,9 +82,23 @@ fn describe(turn: Turn) -> (Text, Color) {
 }
 
 fn draw_mark(edit frame: Frame, floe: Floe, mark: Str, style: Style) {
-  lean = floe.tilt()
-  column = middle_column + across.offset(lean.east, floe.grip)
-  frame.put(column, middle_row + down.offset(lean.south, floe.grip), mark, style)
+  (right, below) = mark_offset(floe.tilt(), floe.grip)
+  frame.put(middle_column + right, middle_row + below, mark, style)
+}
+
+// How many columns right of the dial's middle a tilt is marked, and how many rows below it.
+fn mark_offset(lean: Tilt, grip: Grip) -> (Int, Int) {
+  // A mark is never on the floe's high side.
+  claim if lean.east >= 0 { result.0 >= 0 }
+  claim if lean.east <= 0 { result.0 <= 0 }
+  claim if lean.south >= 0 { result.1 >= 0 }
+  claim if lean.south <= 0 { result.1 <= 0 }
+
+  // It's inside the box just when the tilt is too slight for a slide.
+  claim (result.0.abs() <= across.inside and result.1.abs() <= down.inside)
+    == (lean.downhill(grip) is none)
+
+  (across.offset(lean.east, grip), down.offset(lean.south, grip))
 }
 
 // Rounding never puts a mark on the wrong side of the box, or on its line.

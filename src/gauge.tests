@@ -1,4 +1,6 @@
+import ./onlooker { crop, expect_gauge_shows }
 import ./picture
+import ./samples { random_positions }
 
 // Returns the gauge's lines for a floe, with runs of spaces made single.
 fn lines_for(drawing: Str, grip: Grip) -> List<Text> {
@@ -30,4 +32,53 @@ test "it warns of a dunking, and of a slide that only the hauling out would star
 
 test "the dial marks a steep move outside its box, and a safe one inside" {
   expect lines_for("2 . # . c M .", 10)[middle_row] == "W +← ● E →"
+}
+
+test "a tilt to the northwest is marked toward the dial's N and W, and written that way" {
+  gauge = draw(picture.read("7 . .\n. M .\n. c .", 10), true).text()
+  expect crop(gauge, 0, 0, 33, 18) == [
+    "Tilt         sleepers slide at 10",
+    "          ↑                      ",
+    "       ╭────────N────────╮       ",
+    "       │                 │       ",
+    "    ←  │  ●   →          │       ",
+    "       │  ↓              │       ",
+    "       W        +        E       ",
+    "       │                 │       ",
+    "       │                 │       ",
+    "       │                 │       ",
+    "       ╰────────S────────╯       ",
+    "                                 ",
+    "  tilt        then      ends at  ",
+    "● W7   N6                        ",
+    "↑ W7   N12    slide ↑   W7   N12 ",
+    "↓ W7   N2     steady             ",
+    "← W12  N7     slide ←   W12  N7  ",
+    "→ W2   N7     steady             ",
+  ]
+}
+
+test "it says when a move would free an edge for a waiting swimmer" {
+  var crowded = picture.read("# # # # #\n# c M . 2\n# # # # #", 99)
+  for direction in [Direction.east, :east, :west] {
+    crowded = take_turn(crowded, direction).settled
+  }
+
+  gauge = draw(crowded, true).text()
+  expect gauge.lines().has("← E1    0     haul out  E5    0")
+  expect_gauge_shows(gauge, crowded, true)
+}
+
+test "the dial and the table give the tilt, and what each move would do" (seed: u64) {
+  for position in random_positions(seed) {
+    is_at_rest = position.next_shift() is none
+    expect_gauge_shows(draw(position, is_at_rest).text(), position, is_at_rest)
+  }
+}
+
+test "the steepest floe that there can be still fits the dial and the table" {
+  heavy_side = "9 9 9 . ~ ~ ~\n".repeat(3)
+  steepest = picture.read("{heavy_side}9 9 9 . M~ c~ ~\n{heavy_side}", each(1, 99))
+  expect steepest.tilt().east == -378
+  expect_gauge_shows(draw(steepest, true).text(), steepest, true)
 }

@@ -1,8 +1,10 @@
 // Reads what's drawn as a player would, for other tests to compare with the position. It takes no
 // measure and no symbol from the code that draws.
 import extra/tui { Frame, Style }
-import ./chart { Spot }
-import ./floe { Floe }
+import ./chart { Direction, Spot }
+import ./floe { Floe, Refusal }
+import ./game { Turn, take_turn }
+import ./tilt { Tilt }
 
 // Returns a rectangle of the screen, with every row at its full width.
 pub fn crop(screen: Str, left: Size, top: Size, width: Size, height: Size) -> List<Text> {
@@ -73,3 +75,112 @@ pub fn expect_board_shows(board: Str, floe: Floe) {
     }
   }
 }
+
+// Reads a tilt such as "E12  N3".
+fn read_tilt(text: Str) -> Tilt {
+  [across, down] = text.words().list()[..] else panic("{text} isn't a tilt")
+  Tilt { east: read_lean(across, "W", "E"), south: read_lean(down, "N", "S") }
+}
+
+fn read_lean(word: Str, negative: Str, positive: Str) -> Int {
+  expect word == "0" or word.starts_with(negative) or word.starts_with(positive)
+  word.replace(negative, "-").replace(positive, "").to_int() else panic("{word} isn't a lean")
+}
+
+// A mark on the dial, counted from its middle.
+type Mark { symbol: Char, right: Int, below: Int }
+
+fn read_dial(gauge: Str) -> List<Mark> {
+  var marks = List<Mark>()
+  for row, line in crop(gauge, 0, 1, 33, 11) {
+    for column, symbol in line.char_list() {
+      if symbol is '●' | '↑' | '↓' | '←' | '→' {
+        marks.push(Mark { symbol, right: column - 16, below: row - 5 })
+      }
+    }
+  }
+
+  marks
+}
+
+// The inside of the box reaches 8 columns and 3 rows from the middle.
+fn Mark.fits(self, floe: Floe) -> Bool {
+  is_fair(@right, 8, floe.tilt().east, floe.grip)
+    and is_fair(@below, 3, floe.tilt().south, floe.grip)
+}
+
+// A safe lean is drawn to scale, at the nearest cell. A steep one is past the line, on its own
+// side.
+fn is_fair(offset: Int, reach: Int, lean: Int, grip: Int) -> Bool {
+  if lean.abs() < grip {
+    2 * (offset * grip - lean * reach).abs() <= grip
+  } else {
+    offset * lean.sign() > reach + 1
+  }
+}
+
+pub fn expect_gauge_shows(gauge: Str, floe: Floe, shows_moves: Bool) {
+  expect gauge.lines()[0].trim().ends_with("sleepers slide at {floe.grip}")
+  expect read_tilt(crop(gauge, 2, 13, 31, 1)[0]) == floe.tilt()
+  marks = read_dial(gauge)
+  expect marks.filter(mark => mark.symbol == '●')[..] is [now] and now.fits(floe)
+  if shows_moves {
+    expect_forecast(gauge, floe, :north, '↑', row: 14)
+    expect_forecast(gauge, floe, :south, '↓', row: 15)
+    expect_forecast(gauge, floe, :west, '←', row: 16)
+    expect_forecast(gauge, floe, :east, '→', row: 17)
+  } else {
+    expect marks.size == 1 and crop(gauge, 0, 14, 33, 4).all(line => line.is_blank())
+  }
+}
+
+fn expect_forecast(gauge: Str, floe: Floe, direction: Direction, arrow: Char, row: Size) {
+  line = crop(gauge, 0, row, 33, 1)[0]
+  marks = read_dial(gauge)
+  own_mark = marks.first_where(mark => mark.symbol == arrow)
+  turn = take_turn(floe, direction) catch reason {
+    expect line.trim() == "{arrow} {excuse(reason)}" and own_mark is none
+    return
+  }
+
+  expect line.starts_with("{arrow} ") and read_tilt(crop(line, 2, 0, 9, 1)[0]) == turn.moved.tilt()
+
+  // Its mark can be missing only if another is in its place.
+  if own_mark is some(mark) {
+    expect mark.fits(turn.moved)
+  } else {
+    expect marks.any(mark => mark.fits(turn.moved))
+  }
+
+  expect crop(line, 14, 0, 10, 1)[0].trim() == outcome(floe, turn)
+  ending = crop(line, 24, 0, 9, 1)[0]
+  if turn.settled == turn.moved {
+    expect ending.is_blank()
+  } else {
+    expect read_tilt(ending) == turn.settled.tilt()
+  }
+}
+
+table excuse(reason: Refusal) -> Str {
+  :open_sea     => "open sea"
+  :hummock      => "hummock"
+  :stays_on_ice => "water"
+  :too_heavy(_) => "too heavy"
+  :no_room      => "no room"
+}
+
+fn outcome(before: Floe, turn: Turn) -> Text {
+  lean = turn.moved.tilt()
+  match turn.shifts.first_where(shift => shift.cause is :slide(_))?.cause {
+    some(:slide(:north)) => "slide ↑"
+    some(:slide(:south)) => "slide ↓"
+    some(:slide(:west)) => "slide ←"
+    some(:slide(:east)) => "slide →"
+    _ if swimmers(turn.moved) > swimmers(before) => "splash"
+    _ if swimmers(turn.settled) < swimmers(before) => "haul out"
+    _ if max(lean.east.abs(), lean.south.abs()) >= before.grip => "all hold"
+    else => "steady"
+  }
+}
+
+fn swimmers(floe: Floe) -> Int { floe.herd.count(walrus => walrus.state is :swimming) }
