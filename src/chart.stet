@@ -1,4 +1,5 @@
 // The squares of the sea, and the slab of ice that floats in the middle of them.
+import ./rulebook
 
 // How many squares the sea reaches from the center. The slab stops one short, so there is always
 // water all the way around it.
@@ -39,6 +40,8 @@ pub table Direction | eastward: Int | southward: Int {
 
 // Returns the next square that way, or none past the edge of the sea.
 pub fn Spot.toward(self, direction: Direction) -> Spot? {
+  claim result == rulebook.step(self, direction)
+
   east = try Offset.of(@east + direction.eastward)
   south = try Offset.of(@south + direction.southward)
   Spot { east, south }
@@ -57,7 +60,11 @@ const slab_width = 2 * slab_reach + 1
 pub type Slab { rows: [[Ground; slab_width]; slab_width] }
 
 // Starts as open water.
-pub fn Slab.new() -> Slab { Slab { rows: [[Ground.water; slab_width]; slab_width] } }
+pub fn Slab.new() -> Slab {
+  claim every spot: Spot { result.ground(spot) is :water }
+
+  Slab { rows: [[Ground.water; slab_width]; slab_width] }
+}
 
 pub fn is_within_slab(spot: Spot) -> Bool {
   -slab_reach <= spot.east <= slab_reach and -slab_reach <= spot.south <= slab_reach
@@ -65,6 +72,8 @@ pub fn is_within_slab(spot: Spot) -> Bool {
 
 pub fn Slab.set(edit self, spot: Spot, ground: Ground) {
   require is_within_slab(spot)
+  claim @ground(spot) == ground
+  claim every other: Spot { other == spot or @ground(other) == (old self).ground(other) }
 
   @rows[spot.south + slab_reach][spot.east + slab_reach] = ground
 }
@@ -78,6 +87,8 @@ pub fn Slab.is_ice(self, spot: Spot) -> Bool { @ground(spot) is :ice }
 
 // Whether it's ice that a swimmer can reach. Water at a corner doesn't count.
 pub fn Slab.is_edge(self, spot: Spot) -> Bool {
+  claim result == rulebook.is_edge(self, spot)
+
   @is_ice(spot)
     and Direction.all.any(way => spot.toward(way) is some(next) and @ground(next) is :water)
 }

@@ -1,5 +1,6 @@
 // A floe with its walruses, and the rules by which they move.
 import ./chart { Direction, Slab, Spot, all_spots }
+import ./rulebook { scene }
 import ./tilt { Grip, Tilt }
 
 pub const mother_weight = 5
@@ -36,15 +37,20 @@ pub type Floe {
 }
   // Two walruses never occupy the same ice.
   claim @mother != @calf
-  claim every walrus in @herd { not walrus.lies_at(@mother) and not walrus.lies_at(@calf) }
+  claim every walrus in @herd {
+    walrus.state is :swimming or (walrus.spot != @mother and walrus.spot != @calf)
+  }
+
   claim every i in 0..@herd.size {
     every j in 0..i {
-      not (@herd[i].is_on_ice() and @herd[j].lies_at(@herd[i].spot))
+      @herd[i].state is :swimming or @herd[j].spot != @herd[i].spot
     }
   }
 
-  // Nobody lies on water or on a hummock.
-  claim every walrus in @herd { walrus.is_on_ice() == @slab.is_ice(walrus.spot) }
+  // Swimmers are in the water, and the rest of the herd is on the ice.
+  claim every walrus in @herd {
+    @slab.ground(walrus.spot) == if walrus.state is :swimming { :water } else { :ice }
+  }
 
 // Whether the herds are the same animals, wherever they are now.
 pub spec fn same_animals(a: [Walrus], b: [Walrus]) -> Bool {
@@ -73,11 +79,17 @@ pub fn Floe.find_walrus(self, spot: Spot) -> Size? {
 }
 
 fn Floe.is_free_ice(self, spot: Spot) -> Bool {
+  claim result == scene(self).is_free_ice(spot)
+
   @slab.is_ice(spot) and spot != @mother and spot != @calf and @find_walrus(spot) is none
 }
 
 // Whether a walrus could be shoved or slide there. The sea always has room.
-fn Floe.has_room(self, spot: Spot) -> Bool { @slab.ground(spot) is :water or @is_free_ice(spot) }
+fn Floe.has_room(self, spot: Spot) -> Bool {
+  claim result == scene(self).has_room(spot)
+
+  @slab.ground(spot) is :water or @is_free_ice(spot)
+}
 
 // The sea bears the weight of anyone who is in it.
 fn Walrus.load(self) -> Int {
@@ -165,6 +177,8 @@ fn Walrus.moved_to(self, spot: Spot, slab: Slab) -> Walrus {
 pub fn Floe.next_shift(self) -> Shift? { @next_slide() else @next_haul_out() }
 
 fn Floe.can_slide(self, walrus: Walrus, downhill: Direction) -> Bool {
+  claim result == scene(self).can_slide(walrus, downhill)
+
   walrus.state is :asleep and walrus.spot.toward(downhill) is some(below) and @has_room(below)
 }
 
@@ -208,7 +222,11 @@ spec fn slides_no_later(a: Spot, b: Spot, downhill: Direction) -> Bool {
   }
 }
 
-fn Floe.is_free_edge(self, spot: Spot) -> Bool { @slab.is_edge(spot) and @is_free_ice(spot) }
+fn Floe.is_free_edge(self, spot: Spot) -> Bool {
+  claim result == scene(self).is_free_edge(spot)
+
+  @slab.is_edge(spot) and @is_free_ice(spot)
+}
 
 // The heaviest swimmer goes first, to the lowest free edge. Ties between edges go in reading order.
 // If no edge is free, the swimmers wait.

@@ -1,5 +1,6 @@
 // Which way a floe leans, and how much.
 import ./chart { Direction, Spot }
+import ./rulebook
 
 // Far more than a full herd can add up to. It shows that the arithmetic can't overflow.
 pub const max_lean = 10_000
@@ -15,6 +16,10 @@ pub type Grip = Int where 1 <= it <= 99
 // Returns the way that sleepers slide, or none if the tilt isn't steep enough. They follow the
 // steeper axis, and go east or west if the two are equal.
 pub fn Tilt.downhill(self, grip: Grip) -> Direction? {
+  claim every way: Direction {
+    (result == way) == rulebook.is_downhill(way, @east, @south, grip)
+  }
+
   claim (result is none) == (-grip < @east < grip and -grip < @south < grip)
   claim if result is some(way) {
     every other: Direction {
