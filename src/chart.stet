@@ -22,6 +22,14 @@ pub proof fn is_listed(spot: Spot) {
   prove all_spots[(spot.south + sea_reach) * 9 + spot.east + sea_reach] == spot
 }
 
+pub proof fn is_in_reading_order() {
+  claim every j in 0..all_spots.size {
+    every i in 0..j { rulebook.reads_no_later(all_spots[i], all_spots[j]) }
+  }
+
+  prove every i, spot in all_spots { i == (spot.south + sea_reach) * 9 + spot.east + sea_reach }
+}
+
 fn list_spots() -> List<Spot> {
   var spots = List<Spot>()
   for south in -sea_reach..=sea_reach {

@@ -97,8 +97,8 @@ fn Walrus.load(self) -> Int {
 }
 
 pub fn Floe.tilt(self) -> Tilt {
-  claim result.east == weight_times_distance(self, spot => spot.east)
-  claim result.south == weight_times_distance(self, spot => spot.south)
+  claim result.east == scene(self).east_lean()
+  claim result.south == scene(self).south_lean()
 
   mother = if @slab.is_ice(@mother) { mother_weight } else { 0 }
   calf = if @slab.is_ice(@calf) { calf_weight } else { 0 }
@@ -106,13 +106,6 @@ pub fn Floe.tilt(self) -> Tilt {
     east: mother * @mother.east + calf * @calf.east + @herd.sum(w => w.load() * w.spot.east),
     south: mother * @mother.south + calf * @calf.south + @herd.sum(w => w.load() * w.spot.south),
   }
-}
-
-// The sum, over every animal on the ice, of its weight times its distance from the center.
-spec fn weight_times_distance(floe: Floe, distance: fn(Spot) -> Int) -> Int {
-  (if floe.slab.is_ice(floe.mother) { 5 * distance(floe.mother) } else { 0 })
-    + (if floe.slab.is_ice(floe.calf) { distance(floe.calf) } else { 0 })
-    + floe.herd.sum(w => if floe.slab.is_ice(w.spot) { w.weight * distance(w.spot) } else { 0 })
 }
 
 // Moves the mother one square, with the calf following into the square that she leaves. Returns
@@ -174,7 +167,11 @@ fn Walrus.moved_to(self, spot: Spot, slab: Slab) -> Walrus {
 
 // Returns the next thing that the tilt does, or none if the floe is at rest. All sliding comes
 // before any hauling out, though a walrus who hauls out can start it again.
-pub fn Floe.next_shift(self) -> Shift? { @next_slide() else @next_haul_out() }
+pub fn Floe.next_shift(self) -> Shift? {
+  claim if result is some(shift) { scene(self).is_due(shift) } else { scene(self).is_at_rest() }
+
+  @next_slide() else @next_haul_out()
+}
 
 fn Floe.can_slide(self, walrus: Walrus, downhill: Direction) -> Bool {
   claim result == scene(self).can_slide(walrus, downhill)
@@ -185,20 +182,8 @@ fn Floe.can_slide(self, walrus: Walrus, downhill: Direction) -> Bool {
 // The sleeper who is farthest downhill goes first, and ties go in reading order. It moves one
 // square, which keeps it first in line until something stops it.
 fn Floe.next_slide(self) -> Shift? {
-  claim (result is none)
-    == (@tilt().downhill(@grip) is not some(way)
-      or not @herd.any(walrus => @can_slide(walrus, way)))
-  claim if result is some(shift) {
-    shift.who < @herd.size
-      and shift.cause is :slide(way)
-      and @tilt().downhill(@grip) == way
-      and @can_slide(@herd[shift.who], way)
-      and shift.from == @herd[shift.who].spot
-      and shift.from.toward(way) == shift.to
-      and every other in @herd {
-        if @can_slide(other, way) { slides_no_later(shift.from, other.spot, way) }
-      }
-  }
+  claim if result is some(shift) { scene(self).is_next_slide(shift) }
+  claim (result is none) == scene(self).nobody_can_slide()
 
   downhill = try @tilt().downhill(@grip)
   who = try @herd.find_max_by(walrus => {
@@ -213,15 +198,6 @@ fn Floe.next_slide(self) -> Shift? {
   Shift { who, cause: :slide(downhill), from, to }
 }
 
-spec fn slides_no_later(a: Spot, b: Spot, downhill: Direction) -> Bool {
-  match downhill {
-    :north => a.south < b.south or (a.south == b.south and a.east <= b.east)
-    :south => a.south > b.south or (a.south == b.south and a.east <= b.east)
-    :west => a.east < b.east or (a.east == b.east and a.south <= b.south)
-    :east => a.east > b.east or (a.east == b.east and a.south <= b.south)
-  }
-}
-
 fn Floe.is_free_edge(self, spot: Spot) -> Bool {
   claim result == scene(self).is_free_edge(spot)
 
@@ -231,36 +207,29 @@ fn Floe.is_free_edge(self, spot: Spot) -> Bool {
 // The heaviest swimmer goes first, to the lowest free edge. Ties between edges go in reading order.
 // If no edge is free, the swimmers wait.
 fn Floe.next_haul_out(self) -> Shift? {
-  claim if result is none {
-    @herd.all(walrus => walrus.is_on_ice()) or every spot: Spot { not @is_free_edge(spot) }
-  }
-
-  claim if result is some(shift) {
-    shift.who < @herd.size
-      and shift.cause is :haul_out
-      and @herd[shift.who].state is :swimming
-      and @is_free_edge(shift.to)
-      and every other in @herd { other.is_on_ice() or other.weight <= @herd[shift.who].weight }
-  }
-
-  claim if result is some(shift) {
-    every spot: Spot {
-      if @is_free_edge(spot) { @tilt().depth(spot) <= @tilt().depth(shift.to) }
-    }
-  }
+  claim if result is some(shift) { scene(self).is_next_haul_out(shift) }
+  claim (result is none) == scene(self).nobody_can_haul_out()
 
   who = try @herd.find_max_by(walrus => (not walrus.is_on_ice(), walrus.weight))
   if @herd[who].is_on_ice() { return none }
 
   lean = @tilt()
   prove every spot: Spot { all_spots.has(spot) } by { chart.is_listed(spot) }
-  to = try all_spots.filter(spot => @is_free_edge(spot)).max_by(spot => lean.depth(spot))
+  edges = all_spots.filter(spot => @is_free_edge(spot))
+  prove every j in 0..edges.size {
+    every i in 0..j { rulebook.reads_no_later(edges[i], edges[j]) }
+  } by {
+    chart.is_in_reading_order()
+  }
+
+  to = try edges.max_by(spot => lean.depth(spot))
   Shift { who, cause: :haul_out, from: @herd[who].spot, to }
 }
 
 // Makes the next shift and returns it, or returns none if the floe is at rest.
 pub fn Floe.advance(edit self) -> Shift? {
   claim result == (old self).next_shift()
+  claim if result is some(shift) { scene(self) == scene(old self).after(shift) }
   claim @slab == old @slab and @grip == old @grip and same_animals(@herd, old @herd)
   claim @mother == old @mother and @calf == old @calf
   claim if result is some(shift) {

@@ -2,7 +2,7 @@
 // one slip would change both. Of that code they call only `Slab.ground`, which is claimed to give
 // back just what was set.
 import ./chart { Direction, Slab, Spot }
-import ./floe { Floe, Walrus }
+import ./floe { Floe, Shift, State, Walrus }
 
 // Where everyone is. Unlike a Floe, a claim can make one up.
 pub spec data Scene { slab: Slab, grip: Int, mother: Spot, calf: Spot, herd: List<Walrus> }
@@ -61,4 +61,119 @@ pub spec fn is_downhill(way: Direction, east: Int, south: Int, grip: Int) -> Boo
     :west => -east >= grip and -east >= south.abs()
     :east => east >= grip and east >= south.abs()
   }
+}
+
+// The sum, over every animal on the ice, of its weight times its distance from the center.
+spec fn Scene.lean(self, distance: fn(Spot) -> Int) -> Int {
+  (if @slab.ground(@mother) is :ice { 5 * distance(@mother) } else { 0 })
+    + (if @slab.ground(@calf) is :ice { distance(@calf) } else { 0 })
+    + @herd.sum(w => if @slab.ground(w.spot) is :ice { w.weight * distance(w.spot) } else { 0 })
+}
+
+pub spec fn Scene.east_lean(self) -> Int { @lean(spot => spot.east) }
+pub spec fn Scene.south_lean(self) -> Int { @lean(spot => spot.south) }
+
+spec fn Scene.slopes(self, way: Direction) -> Bool {
+  is_downhill(way, @east_lean(), @south_lean(), @grip)
+}
+
+// How far below the center a square lies at this tilt.
+pub spec fn depth(spot: Spot, east: Int, south: Int) -> Int {
+  east * spot.east + south * spot.south
+}
+
+pub spec fn reads_no_later(a: Spot, b: Spot) -> Bool {
+  a.south < b.south or (a.south == b.south and a.east <= b.east)
+}
+
+spec fn slides_no_later(a: Spot, b: Spot, downhill: Direction) -> Bool {
+  match downhill {
+    :north => a.south < b.south or (a.south == b.south and a.east <= b.east)
+    :south => a.south > b.south or (a.south == b.south and a.east <= b.east)
+    :west => a.east < b.east or (a.east == b.east and a.south <= b.south)
+    :east => a.east > b.east or (a.east == b.east and a.south <= b.south)
+  }
+}
+
+pub spec fn Scene.nobody_can_slide(self) -> Bool {
+  every way: Direction {
+    if @slopes(way) {
+      every walrus in @herd { not @can_slide(walrus, way) }
+    }
+  }
+}
+
+// Of the sleepers who can slide, the one farthest downhill goes one square. Ties go in reading
+// order.
+pub spec fn Scene.is_next_slide(self, shift: Shift) -> Bool {
+  shift.who < @herd.size
+    and shift.cause is :slide(way)
+    and @slopes(way)
+    and @can_slide(@herd[shift.who], way)
+    and shift.from == @herd[shift.who].spot
+    and step(shift.from, way) == shift.to
+    and every other in @herd {
+      if @can_slide(other, way) { slides_no_later(shift.from, other.spot, way) }
+    }
+}
+
+pub spec fn Scene.nobody_can_haul_out(self) -> Bool {
+  every walrus in @herd { walrus.state is not :swimming }
+    or every spot: Spot { not @is_free_edge(spot) }
+}
+
+// The heaviest swimmer, with ties in the herd's order.
+spec fn Scene.is_first_swimmer(self, who: Int) -> Bool {
+  0 <= who < @herd.size and @herd[who].state is :swimming and every i, other in @herd {
+    if other.state is :swimming {
+      other.weight < @herd[who].weight or (other.weight == @herd[who].weight and who <= i)
+    }
+  }
+}
+
+// The lowest free edge, with ties in reading order.
+spec fn Scene.is_landing(self, spot: Spot) -> Bool {
+  (east, south) = (@east_lean(), @south_lean())
+  @is_free_edge(spot) and every other: Spot {
+    if @is_free_edge(other) {
+      depth(other, east, south) < depth(spot, east, south)
+        or (depth(other, east, south) == depth(spot, east, south) and reads_no_later(spot, other))
+    }
+  }
+}
+
+pub spec fn Scene.is_next_haul_out(self, shift: Shift) -> Bool {
+  shift.cause is :haul_out
+    and @is_first_swimmer(shift.who)
+    and shift.from == @herd[shift.who].spot
+    and @is_landing(shift.to)
+}
+
+// Whether this is what has to happen next.
+pub spec fn Scene.is_due(self, shift: Shift) -> Bool {
+  @is_next_slide(shift) or (@nobody_can_slide() and @is_next_haul_out(shift))
+}
+
+pub spec fn Scene.is_at_rest(self) -> Bool { @nobody_can_slide() and @nobody_can_haul_out() }
+
+// A shift moves one walrus. It swims if it lands in the water, and wakes if it hauls out.
+pub spec fn Scene.after(self, shift: Shift) -> Scene {
+  walrus = @herd.get(shift.who) else return self
+  state: State = if @slab.ground(shift.to) is :water {
+    :swimming
+  } else if shift.cause is :haul_out {
+    :awake
+  } else {
+    walrus.state
+  }
+
+  moved = Walrus { weight: walrus.weight, spot: shift.to, state }
+  Scene { ..self, herd: @herd.with_item_at(shift.who, moved) }
+}
+
+// The rules leave the code no choice.
+pub proof fn order_is_fixed(floe: Floe, a: Shift, b: Shift) {
+  require scene(floe).is_due(a) and scene(floe).is_due(b)
+
+  claim a == b and not scene(floe).is_at_rest()
 }

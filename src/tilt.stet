@@ -37,7 +37,11 @@ pub fn Tilt.downhill(self, grip: Grip) -> Direction? {
 }
 
 // How far below the center a square lies. Only comparisons between squares mean anything.
-pub fn Tilt.depth(self, spot: Spot) -> Int { @east * spot.east + @south * spot.south }
+pub fn Tilt.depth(self, spot: Spot) -> Int {
+  claim result == rulebook.depth(spot, @east, @south)
+
+  @east * spot.east + @south * spot.south
+}
 
 test "sleepers slide from the moment that the tilt reaches their grip" {
   expect Tilt { east: 9, south: -9 }.downhill(10) is none
