@@ -111,6 +111,12 @@ pub fn Floe.tilt(self) -> Tilt {
 // Moves the mother one square, with the calf following into the square that she leaves. Returns
 // what happened to the neighbor that she shoved, if any. The floe may not be at rest afterward.
 pub fn Floe.move_mother(edit self, direction: Direction) -> Shift? {
+  claim if scene(old self).refusal(direction) is some(reason) {
+    fails refusal and refusal == reason
+  } else {
+    succeeds and scene(old self).moves_by(direction, result, scene(self))
+  }
+
   claim if fails { self == old self }
   claim @slab == old @slab and @grip == old @grip and same_animals(@herd, old @herd)
   claim if succeeds {
@@ -262,6 +268,7 @@ pub fn Floe.advance(edit self) -> Shift? {
 pub fn Floe.settle(edit self) -> List<Shift> {
   claim terminates
   claim never panics
+  claim scene(old self).settles_by(result, scene(self))
   claim @next_shift() is none and @next_slide() is none
 
   // Nobody is left swimming while there's an edge to climb onto.
@@ -271,6 +278,8 @@ pub fn Floe.settle(edit self) -> List<Shift> {
 
   var shifts = List<Shift>()
   loop {
+    invariant scene(self) == scene(old self).after_all(shifts)
+    invariant every i, shift in shifts { scene(old self).after_all(shifts[..i]).is_due(shift) }
     decreases (changes_left(@herd), 2 * tilt.max_lean - steepness(@tilt()))
 
     shifts.push(@advance() else return shifts)

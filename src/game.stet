@@ -1,6 +1,7 @@
 // One floe being played: whole turns, and the history that undo goes back through.
 import ./chart { Direction, center }
 import ./floe { Floe, Shift, same_animals }
+import ./rulebook { scene }
 
 // All that one move does. The gauge looks at these, and the game plays them.
 pub data Turn {
@@ -13,6 +14,12 @@ pub data Turn {
 pub fn take_turn(before: Floe, direction: Direction) -> Turn {
   claim terminates
   claim never panics
+  claim fails == (scene(before).refusal(direction) is not none)
+  claim if succeeds {
+    scene(before).moves_by(direction, result.shove, scene(result.moved))
+      and scene(result.moved).settles_by(result.shifts, scene(result.settled))
+  }
+
   claim if succeeds {
     result.settled.next_shift() is none and same_animals(result.settled.herd, before.herd)
   }

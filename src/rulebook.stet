@@ -2,7 +2,7 @@
 // one slip would change both. Of that code they call only `Slab.ground`, which is claimed to give
 // back just what was set.
 import ./chart { Direction, Slab, Spot }
-import ./floe { Floe, Shift, State, Walrus }
+import ./floe { Floe, Refusal, Shift, State, Walrus }
 
 // Where everyone is. Unlike a Floe, a claim can make one up.
 pub spec data Scene { slab: Slab, grip: Int, mother: Spot, calf: Spot, herd: List<Walrus> }
@@ -169,6 +169,46 @@ pub spec fn Scene.after(self, shift: Shift) -> Scene {
 
   moved = Walrus { weight: walrus.weight, spot: shift.to, state }
   Scene { ..self, herd: @herd.with_item_at(shift.who, moved) }
+}
+
+pub spec fn Scene.after_all(self, shifts: [Shift]) -> Scene {
+  last = shifts.last() else return self
+  @after_all(shifts[..shifts.size - 1]).after(last)
+}
+
+// Each shift is due once those before it are made. Making them all gives `end`, which is at rest.
+pub spec fn Scene.settles_by(self, shifts: [Shift], end: Scene) -> Bool {
+  end == @after_all(shifts)
+    and end.is_at_rest()
+    and every i, shift in shifts { @after_all(shifts[..i]).is_due(shift) }
+}
+
+// Why the mother can't go that way, or none if she can.
+pub spec fn Scene.refusal(self, way: Direction) -> Refusal? {
+  ahead = step(@mother, way) else return :open_sea
+  match @slab.ground(ahead) {
+    :hummock => :hummock
+    :water => if @slab.ground(@mother) is :ice { :stays_on_ice } else { none }
+    :ice => {
+      neighbor = @herd[try @herd.find_where(walrus => walrus.spot == ahead)]
+      if neighbor.weight >= 5 { return :too_heavy(neighbor.weight) }
+      if step(ahead, way) is some(behind) and @has_room(behind) { none } else { :no_room }
+    }
+  }
+}
+
+// She goes one square, her calf follows, and anyone on the ice there is shoved one square on.
+pub spec fn Scene.moves_by(self, way: Direction, shove: Shift?, end: Scene) -> Bool {
+  ahead = step(@mother, way) else return false
+  walked = Scene { ..self, mother: ahead, calf: @mother }
+  shift = shove else return end == walked
+  shift.who < @herd.size
+    and @herd[shift.who].spot == ahead
+    and @slab.ground(ahead) is :ice
+    and shift.cause == :shove(way)
+    and shift.from == ahead
+    and step(ahead, way) == shift.to
+    and end == walked.after(shift)
 }
 
 // The rules leave the code no choice.
