@@ -217,3 +217,18 @@ pub proof fn order_is_fixed(floe: Floe, a: Shift, b: Shift) {
 
   claim a == b and not scene(floe).is_at_rest()
 }
+
+// Though the tilt is taken after each square, a sleeper slides on until it's blocked or falls in.
+pub proof fn slide_goes_on(floe: Floe, first: Shift, way: Direction, second: Shift) {
+  require scene(floe).is_due(first) and first.cause == :slide(way)
+  require scene(floe).after(first).can_slide(scene(floe).after(first).herd[first.who], way)
+
+  spec next = scene(floe).after(first)
+  claim not next.nobody_can_slide()
+  claim if next.is_due(second) { second.who == first.who and second.cause == first.cause }
+
+  spec weight = floe.herd[first.who].weight
+  prove next.east_lean() == scene(floe).east_lean() + weight * (first.to.east - first.from.east)
+  prove next.south_lean() == scene(floe).south_lean() + weight * (first.to.south - first.from.south)
+  prove next.slopes(way) by { cases way }
+}
