@@ -175,6 +175,11 @@ fn Walrus.moved_to(self, spot: Spot, slab: Slab) -> Walrus {
 // before any hauling out, though a walrus who hauls out can start it again.
 pub fn Floe.next_shift(self) -> Shift? {
   claim if result is some(shift) { scene(self).is_due(shift) } else { scene(self).is_at_rest() }
+  claim every due: Shift {
+    if scene(self).is_due(due) { result == due and not scene(self).is_at_rest() }
+  } by {
+    rulebook.order_is_fixed(self, due, result else due)
+  }
 
   @next_slide() else @next_haul_out()
 }

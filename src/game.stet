@@ -4,12 +4,13 @@ import ./floe { Floe, Shift, same_animals }
 import ./rulebook { scene }
 
 // All that one move does. The gauge looks at these, and the game plays them.
-pub data Turn {
-  shove: Shift?,
-  moved: Floe,  // after the mother's move, and before the tilt has acted
-  shifts: List<Shift>,
-  settled: Floe,
+pub type Turn {
+  pub readonly shove: Shift?,
+  pub readonly moved: Floe,  // after the mother's move, and before the tilt has acted
+  pub readonly shifts: List<Shift>,
+  pub readonly settled: Floe,
 }
+  claim scene(@moved).settles_by(@shifts, scene(@settled))
 
 pub fn take_turn(before: Floe, direction: Direction) -> Turn {
   claim terminates
@@ -17,7 +18,6 @@ pub fn take_turn(before: Floe, direction: Direction) -> Turn {
   claim fails == (scene(before).refusal(direction) is not none)
   claim if succeeds {
     scene(before).moves_by(direction, result.shove, scene(result.moved))
-      and scene(result.moved).settles_by(result.shifts, scene(result.settled))
   }
 
   claim if succeeds {

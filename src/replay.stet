@@ -1,15 +1,46 @@
 // Shows a turn one shift at a time. The game itself has already reached the end of that turn.
 import ./floe { Floe, Shift }
 import ./game { Turn }
+import ./rulebook { scene }
 
-pub type Replay { turn: Turn, pub readonly floe: Floe, pub readonly shown: List<Shift> = [] }
+pub type Replay {
+  pub readonly turn: Turn,
+  pub readonly floe: Floe,
+  pub readonly shown: List<Shift> = [],
+}
+  // What's been shown is the start of the turn's own shifts, and the floe is as they leave it.
+  claim @shown.is_prefix_of(@turn.shifts)
+  claim scene(@floe) == scene(@turn.moved).after_all(@shown)
 
-pub fn Replay.new(take turn: Turn) -> Replay { Replay { floe: copy turn.moved, turn } }
+pub fn Replay.new(take turn: Turn) -> Replay {
+  claim result.turn == turn and result.shown.is_empty()
 
-pub fn Replay.rewind(edit self) { (@floe, @shown) = (@turn.moved, []) }
-pub fn Replay.is_playing(self) -> Bool { @shown.size < @turn.shifts.size }
+  Replay { floe: copy turn.moved, turn }
+}
+
+pub fn Replay.rewind(edit self) {
+  claim @turn == old @turn and @shown.is_empty()
+
+  (@floe, @shown) = (@turn.moved, [])
+}
+
+pub fn Replay.is_playing(self) -> Bool {
+  claim result or @floe == @turn.settled
+
+  @shown.size < @turn.shifts.size
+}
 
 pub fn Replay.advance(edit self) {
+  claim @turn == old @turn and @shown.size == min(old @shown.size + 1, @turn.shifts.size)
+
+  prove @shown == @turn.shifts[..@shown.size]
+  prove if @is_playing() {
+    scene(@floe).is_due(@turn.shifts[@shown.size])
+  } else {
+    scene(@floe).is_at_rest()
+  }
+
+  prove @floe.next_shift() == @turn.shifts.get(@shown.size)
   if @floe.advance() is some(shift) { @shown.push(shift) }
 }
 
