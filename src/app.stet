@@ -1,9 +1,10 @@
 // The state of a sitting, and what the player can do to it. It knows nothing about the screen.
 import ./chart { Direction }
 import ./floe { Floe, Refusal }
-import ./game { Game, is_solved }
+import ./game { Game, is_solved, take_turn }
 import ./levels { Level, levels }
 import ./replay { Replay }
+import ./rulebook { scene }
 
 pub type LevelIndex = Int where 0 <= it < levels.size
 
@@ -15,8 +16,32 @@ pub type App {
   pub readonly replay: Replay? = none,  // of the latest move
   pub is_reading_rules: Bool = false,
 } where games.size == levels.size and best.size == levels.size
+  // A replay is never left over from another position.
+  claim if @replay is some(replay) { replay.turn.settled == @games[@current].now.floe }
+
+  // Play on one floe leaves the others as they were.
+  claim every method {
+    every i in 0..levels.size {
+      i == old @current or (@games[i] == (old @games)[i] and @best[i] == (old @best)[i])
+    }
+  }
+
+  claim every method except [move, undo, restart] { @games == old @games }
+  claim every method except [change_floe, go_on] { @current == old @current }
+  claim every method except [move] { @best == old @best }
+
+  // A best score is never lost or made worse.
+  claim every method {
+    every i, before in old @best {
+      if before is some(moves) { @best[i] is some(fewest) and fewest <= moves }
+    }
+  }
 
 pub fn App.new() -> App {
+  claim every i, game in result.games {
+    game.start == levels[i].floe() and game.now.moves == 0 and game.past.is_empty()
+  }
+
   App { games: levels.map(level => Game(level.floe())), best: List.filled(levels.size, none) }
 }
 
@@ -28,6 +53,8 @@ pub fn App.is_sliding(self) -> Bool { @replay is some(replay) and replay.is_play
 
 // While a slide is being shown, this is behind the game.
 pub fn App.shown_floe(self) -> read Floe {
+  claim @is_sliding() or result == @games[@current].now.floe
+
   if @replay is some(replay) { replay.floe } else { @game().now.floe }
 }
 
@@ -43,7 +70,32 @@ fn App.forget_last_move(edit self) { (@refusal, @replay) = (none, none) }
 
 // A move never waits for the one before it to be shown, so keys can be typed ahead.
 pub fn App.move(edit self, direction: Direction) {
-  while @is_sliding() { @show_next_shift() }
+  spec before = (old self).game()
+  spec is_played =
+    not is_solved(before.now.floe) and scene(before.now.floe).refusal(direction) is none
+  claim terminates
+  claim if is_played {
+    @game().past == before.past + [before.now]
+      and @game().now.moves == before.now.moves + 1
+      and @game().now.floe == take_turn(before.now.floe, direction).settled
+  } else {
+    @game() == before
+  }
+
+  claim if is_played {
+    @replay is some(replay)
+      and replay.turn == take_turn(before.now.floe, direction)
+      and replay.shown.is_empty()
+  }
+
+  // Only a win sets a score.
+  claim if is_played and is_solved(@game().now.floe) {
+    @best[@current] == min(old @best[@current] else @game().now.moves, @game().now.moves)
+  } else {
+    @best == old @best
+  }
+
+  if edit @replay is some(replay) { replay.finish() }
   if @is_won() { return }
   turn = @games[@current].play(direction) catch refusal {
     @refusal = refusal
@@ -58,17 +110,34 @@ pub fn App.move(edit self, direction: Direction) {
 }
 
 pub fn App.undo(edit self) {
+  spec before = (old self).game()
+  claim if before.past.is_empty() {
+    @game() == before
+  } else {
+    @game().past + [@game().now] == before.past
+  }
+
   @forget_last_move()
   _ = @games[@current].undo()
 }
 
 pub fn App.restart(edit self) {
+  spec before = (old self).game()
+  claim @game().now.floe == before.start and @game().now.moves == 0
+  claim if before.now.moves > 0 {
+    @game().past == before.past + [before.now]
+  } else {
+    @game() == before
+  }
+
   @forget_last_move()
   @games[@current].restart()
 }
 
 // The last floe is followed by the first.
 pub fn App.change_floe(edit self, step: Int) {
+  claim @current == (old @current + step).floor_mod(levels.size)
+
   @forget_last_move()
   @current = (@current + step).floor_mod(levels.size)
 }
@@ -77,6 +146,18 @@ pub fn App.is_all_solved(self) -> Bool { @best.all(moves => moves is not none) }
 
 // After a win, goes on to the next floe that hasn't been solved, if there is one.
 pub fn App.go_on(edit self) {
+  claim terminates
+  claim if (old self).is_won() and @best.has(none) {
+    @best[@current] is none
+  } else {
+    self == old self
+  }
+
   if not @is_won() or @is_all_solved() { return }
-  while @best[@current] is not none { @change_floe(1) }
+  spec unsolved = @best.find(none) else 0
+  while @best[@current] is not none {
+    decreases (unsolved - @current).floor_mod(levels.size)
+
+    @change_floe(1)
+  }
 }

@@ -31,7 +31,11 @@ pub fn take_turn(before: Floe, direction: Direction) -> Turn {
   Turn { shove, moved, shifts, settled }
 }
 
-pub fn is_solved(floe: Floe) -> Bool { floe.calf == center }
+pub fn is_solved(floe: Floe) -> Bool {
+  claim result == (floe.calf.east == 0 and floe.calf.south == 0)
+
+  floe.calf == center
+}
 
 pub data Position { floe: Floe, moves: Size }
 
@@ -40,10 +44,16 @@ pub type Game {
   pub readonly now: Position,
   pub readonly past: List<Position> = [],
 }
+  claim every method { @start == old @start }
+
+  // This is why a restart has nothing to do when no moves have been made.
+  claim @now.moves > 0 or @now.floe == @start
+  claim every position in @past { position.moves > 0 or position.floe == @start }
 
 pub fn Game.new(start: Floe) -> Game { Game { start, now: Position { floe: start, moves: 0 } } }
 
 pub fn Game.play(edit self, direction: Direction) -> Turn {
+  claim fails == (scene(old @now.floe).refusal(direction) is not none)
   claim if fails { self == old self }
   claim if succeeds {
     @past == old @past + [old @now] and @now.moves == old @now.moves + 1
@@ -60,16 +70,17 @@ pub fn Game.play(edit self, direction: Direction) -> Turn {
 
 // Starting again can be undone, like a move.
 pub fn Game.restart(edit self) {
-  claim if old @now.moves > 0 {
-    @past == old @past + [old @now] and @now.floe == old @start
-  } else {
-    self == old self
-  }
+  claim @now.floe == old @start and @now.moves == 0
+  claim if old @now.moves > 0 { @past == old @past + [old @now] } else { self == old self }
 
   if @now.moves > 0 { @go_to(Position { floe: @start, moves: 0 }) }
 }
 
-fn Game.go_to(edit self, take next: Position) { @past.push(replace(edit @now, next)) }
+fn Game.go_to(edit self, take next: Position) {
+  proved require next.moves > 0 or next.floe == @start
+
+  @past.push(replace(edit @now, next))
+}
 
 // Returns false if there's nothing to undo.
 pub fn Game.undo(edit self) -> Bool {

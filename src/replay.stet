@@ -44,6 +44,17 @@ pub fn Replay.advance(edit self) {
   if @floe.advance() is some(shift) { @shown.push(shift) }
 }
 
+pub fn Replay.finish(edit self) {
+  claim terminates
+  claim @turn == old @turn and @shown == @turn.shifts
+
+  while @is_playing() {
+    decreases @turn.shifts.size - @shown.size
+
+    @advance()
+  }
+}
+
 // Whether the next shift is one more square of the slide that was shown last.
 pub fn Replay.is_mid_slide(self) -> Bool {
   @shown.last() is some(last)
