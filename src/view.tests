@@ -1,35 +1,9 @@
-// A Session runs the view with no terminal.
+import ./player { Player }
 import ./solver { solve }
 
 const up = "\x1b[A"
 const down = "\x1b[B"
 const right = "\x1b[C"
-
-type Player { app: App, session: ui.Session }
-
-fn Player.new(size: (Int, Int) = (80, 24)) -> Player {
-  Player { app: App.new(), session: ui.Session.new(size) }
-}
-
-fn Player.look(edit self) -> Text {
-  @session.render((edit provider) => with ui.View = edit provider { show(edit @app) }).text()
-}
-
-fn Player.press(edit self, keys: Str) -> Text {
-  @session.send_keys(keys)
-  @look()
-}
-
-// Returns each screen that's shown until nothing more is due.
-fn Player.watch(edit self) -> List<Text> {
-  var screens: List<Text> = [@look()]
-  while @session.next_timeout() is some(delay) {
-    @session.advance(delay)
-    screens.push(@look())
-  }
-
-  screens
-}
 
 // Returns the text on the screen after these keys are typed, once everything has come to rest.
 fn screen_after(keys: Str, size: (Int, Int) = (80, 24)) -> Text {

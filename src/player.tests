@@ -1,0 +1,35 @@
+// Runs the view with no terminal, for other tests.
+import extra/term_ui as ui
+import extra/tui { Frame }
+import ./app { App }
+import ./view
+
+pub type Player { pub readonly app: App, session: ui.Session }
+
+pub fn Player.new(size: (Int, Int) = (80, 24)) -> Player {
+  Player { app: App.new(), session: ui.Session.new(size) }
+}
+
+pub fn Player.frame(edit self) -> Frame {
+  @session.render((edit provider) => with ui.View = edit provider { view.show(edit @app) })
+}
+
+pub fn Player.look(edit self) -> Text { @frame().text() }
+
+pub fn Player.press(edit self, keys: Str) -> Text {
+  @session.send_keys(keys)
+  @look()
+}
+
+// Waits for the next timer, or returns false if there's none.
+pub fn Player.wait(edit self) -> Bool {
+  @session.advance(@session.next_timeout() else return false)
+  true
+}
+
+// Returns each screen that's shown until nothing more is due.
+pub fn Player.watch(edit self) -> List<Text> {
+  var screens: List<Text> = [@look()]
+  while @wait() { screens.push(@look()) }
+  screens
+}

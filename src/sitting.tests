@@ -1,0 +1,199 @@
+// Presses keys at random, and after each one compares the whole screen with a plain version of a
+// sitting. That keeps the keys that were pressed on each floe, where the real one keeps positions.
+import random
+import ./chart { Direction }
+import ./floe { Floe, Refusal, Shift }
+import ./game { Turn, is_solved, take_turn }
+import ./levels { levels }
+import ./onlooker { crop, expect_board_shows, expect_gauge_shows, style_at }
+import ./player { Player }
+import ./solver { solve }
+
+type Step = move(Direction) | restart
+
+type Sitting {
+  current: Int = 0,
+  steps: List<List<Step>> = List.filled(12, []),
+  marks: List<Text> = List.filled(12, "·"),
+  refusal: Refusal? = none,
+  turn: Turn? = none,
+  shifts_shown: Int = 0,
+}
+
+// The moves since the floe was last started.
+fn Sitting.moves(self) -> List<Direction> {
+  var moves = List<Direction>()
+  for step in @steps[@current] {
+    if step is :move(direction) { moves.push(direction) } else { moves.clear() }
+  }
+
+  moves
+}
+
+fn Sitting.floe(self) -> Floe {
+  var here = levels[@current].floe()
+  for direction in @moves() { here = take_turn(here, direction).settled }
+  here
+}
+
+fn Sitting.shift_count(self) -> Int { @turn?.shifts.size else 0 }
+fn Sitting.is_sliding(self) -> Bool { @shifts_shown < @shift_count() }
+
+fn Sitting.move(edit self, direction: Direction) {
+  @shifts_shown = @shift_count()
+  if is_solved(@floe()) { return }
+  turn = take_turn(@floe(), direction) catch reason {
+    @refusal = reason
+    return
+  }
+
+  (@turn, @refusal, @shifts_shown) = (turn, none, 0)
+  @steps[@current].push(:move(direction))
+  if is_solved(@floe()) and @marks[@current] != "*" {
+    @marks[@current] = if @moves().size == levels[@current].par { "*" } else { "o" }
+  }
+}
+
+fn Sitting.visit(edit self, index: Int) { (@current, @turn, @refusal) = (index % 12, none, none) }
+
+fn Sitting.press(edit self, key: Str) {
+  match key {
+    "w" | "k" | "\x1b[A" => @move(:north)
+    "s" | "j" | "\x1b[B" => @move(:south)
+    "a" | "h" | "\x1b[D" => @move(:west)
+    "d" | "l" | "\x1b[C" => @move(:east)
+    "u" | "z" | "\x7f" => {
+      _ = @steps[@current].pop()
+      @visit(@current)
+    }
+    "r" => {
+      if not @moves().is_empty() { @steps[@current].push(:restart) }
+      @visit(@current)
+    }
+    " " => @shifts_shown = 0
+    "n" => @visit(@current + 1)
+    "p" => @visit(@current + 11)
+    "\r" if is_solved(@floe()) => {
+      if (@marks + @marks)[@current..].find("·") is some(ahead) { @visit(@current + ahead) }
+    }
+    else => {}
+  }
+}
+
+// The floe as far as the last turn has been shown.
+fn Sitting.shown_floe(self) -> Floe {
+  turn = @turn else return @floe()
+  var shown = turn.moved
+  for _ in 0..@shifts_shown { _ = shown.advance() }
+  shown
+}
+
+fn Sitting.story(self) -> Text {
+  turn = @turn else return ""
+  shove: List<Shift> = if turn.shove is some(shift) { [shift] } else { [] }
+  shifts = shove + turn.shifts[..@shifts_shown]
+  var events = List<Text>()
+  for at, shift in shifts {
+    if shifts.get(at + 1) is some(next) and (next.who, next.cause) == (shift.who, shift.cause) {
+      continue
+    }
+
+    action = match shift.cause {
+      :shove(way) => "is shoved {way.name}"
+      :slide(way) => "slides {way.name}"
+      :haul_out => "hauls out"
+    }
+
+    splash = if turn.moved.slab.ground(shift.to) is :water { ", splash!" } else { "" }
+    events.push("{turn.moved.herd[shift.who].weight} {action}{splash}")
+  }
+
+  events.join(" › ")
+}
+
+fn Sitting.message(self) -> Text {
+  if is_solved(@floe()) and not @is_sliding() { return "Your calf is in the sun!" }
+  match @refusal else return levels[@current].hint {
+    :open_sea => "That way is open sea."
+    :hummock => "That hummock is too steep to climb."
+    :stays_on_ice => "You won't take your calf back into the water."
+    :too_heavy(weight) => "That walrus weighs {weight}, and you only weigh 5."
+    :no_room => "There's no room behind that walrus."
+  }
+}
+
+fn words_of(lines: [Text]) -> Text { lines.join(" ").words().list().join(" ") }
+
+fn Sitting.expect_on_screen(self, edit player: Player) {
+  frame = player.frame()
+  screen = frame.text()
+  level = levels[@current]
+  expect words_of(crop(screen, 0, 0, 80, 1))
+    == "{@current + 1}. {level.name} {@marks.join("")} moves {@moves().size} par {level.par}"
+  for index in 0..12 {
+    expect style_at(frame, 33 + index, 0).reverse == (index == @current)
+  }
+
+  can_move = not is_solved(@floe()) and not @is_sliding()
+  expect_board_shows(crop(screen, 0, 1, 45, 18).join("\n"), @shown_floe())
+  expect_gauge_shows(crop(screen, 47, 1, 33, 18).join("\n"), @shown_floe(), can_move)
+
+  // A story that takes both rows may have lost its start.
+  story = crop(screen, 0, 19, 80, 2)
+  expect words_of(story) == @story()
+    or (not story[1].is_blank() and @story().ends_with(words_of(story)))
+  expect words_of(crop(screen, 0, 21, 80, 2)).starts_with(@message())
+}
+
+fn press(edit player: Player, edit sitting: Sitting, key: Str) {
+  _ = player.press(key)
+  sitting.press(key)
+  sitting.expect_on_screen(edit player)
+}
+
+fn watch_one_shift(edit player: Player, edit sitting: Sitting) {
+  expect player.wait() == sitting.is_sliding()
+  if sitting.is_sliding() {
+    sitting.shifts_shown += 1
+    sitting.expect_on_screen(edit player)
+  }
+}
+
+const move_keys = ["w", "s", "a", "d", "k", "j", "h", "l", "\x1b[A", "\x1b[B", "\x1b[D", "\x1b[C"]
+const other_keys = ["u", "z", "\x7f", "r", " ", " ", "n", "p", "\r", "x"]
+
+test "the screen follows a plain version of the sitting, whatever is pressed" (seed: u64) {
+  var rng = random.new(seed), player = Player(), sitting = Sitting {}
+  for _ in 0..rng.below(12) { press(edit player, edit sitting, "n") }
+  for _ in 0..50 {
+    keys = if rng.below(5) == 0 { other_keys[..] } else { move_keys[..] }
+    press(edit player, edit sitting, keys[rng.below(keys.size)])
+    for _ in 0..rng.below(4) { watch_one_shift(edit player, edit sitting) }
+  }
+}
+
+// Random keys seldom win.
+fn win(edit player: Player, edit sitting: Sitting) {
+  for direction in solve(sitting.floe()) else panic("it can't be solved") {
+    press(edit player, edit sitting, move_keys[Int(direction)])
+    while sitting.is_sliding() { watch_one_shift(edit player, edit sitting) }
+  }
+}
+
+test "the screen is right all the way through each floe, and undo leaves its mark" {
+  var player = Player(), sitting = Sitting {}
+  for _ in 0..each(0..12) { press(edit player, edit sitting, "n") }
+  win(edit player, edit sitting)
+  for key in [" ", "a", "r", "u", "\r", "p", "u", "\r"] { press(edit player, edit sitting, key) }
+  expect sitting.marks[sitting.current] == "*"
+}
+
+test "Enter passes over solved floes" {
+  var player = Player(), sitting = Sitting {}
+  press(edit player, edit sitting, "n")
+  win(edit player, edit sitting)
+  for key in ["p", "w"] { press(edit player, edit sitting, key) }
+  win(edit player, edit sitting)
+  press(edit player, edit sitting, "\r")
+  expect player.look().starts_with("3. ") and player.look().contains("o*··········")
+}
