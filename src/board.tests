@@ -15,7 +15,9 @@ test "a floe is drawn the same way up as its picture, with a face for each kind 
 }
 
 test "every square of the board shows what's there" (seed: u64) {
-  for position in random_positions(seed) { expect_board_shows(draw(position, []).text(), position) }
+  for position in random_positions(seed) {
+    expect_board_shows(draw(position, []).text(), position, [])
+  }
 }
 
 test "a slide leaves arrows, and hauling out leaves a wake, but neither hides a walrus" {
@@ -23,7 +25,7 @@ test "a slide leaves arrows, and hauling out leaves a wake, but neither hides a 
   shifts = slid.settle()
   board = draw(slid, shifts).text()
   expect crop(board, 15, 9, 30, 1) == [`▟|9|▙-/|\-  →    →    →   ≈≈≈ `]
-  expect_board_shows(board, slid)
+  expect_board_shows(board, slid, shifts)
 }
 
 test "just those whom the mother can shove have the lighter hide" {

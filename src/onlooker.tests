@@ -2,7 +2,7 @@
 // measure and no symbol from the code that draws.
 import extra/tui { Frame, Style }
 import ./chart { Direction, Spot }
-import ./floe { Floe, Refusal }
+import ./floe { Floe, Refusal, Shift }
 import ./game { Turn, take_turn }
 import ./tilt { Tilt }
 
@@ -61,8 +61,22 @@ fn word_for(floe: Floe, spot: Spot) -> Text {
   }
 }
 
-// North is up and east is to the right.
-pub fn expect_board_shows(board: Str, floe: Floe) {
+table arrow_for(direction: Direction) -> Char {
+  :north => '↑'
+  :south => '↓'
+  :west  => '←'
+  :east  => '→'
+}
+
+// An empty square has the arrow of the last slide out of it, or the wake of a swimmer who left it.
+fn trail_for(floe: Floe, shifts: [Shift], spot: Spot) -> Char? {
+  if word_for(floe, spot) is not "." | "*" | "~" { return none }
+  last = try shifts.last_where(shift => shift.from == spot)
+  if last.cause is :slide(way) { arrow_for(way) } else { '≈' }
+}
+
+// North is up and east is to the right. `shifts` are those of the last turn that have been shown.
+pub fn expect_board_shows(board: Str, floe: Floe, shifts: [Shift]) {
   lines = board.lines().map(line => line.pad_end(45).char_list())
   for row in 0..9 {
     for column in 0..9 {
@@ -72,6 +86,9 @@ pub fn expect_board_shows(board: Str, floe: Floe) {
 
       spot = Spot { east: column - 4, south: row - 4 }
       expect (spot, read_square(halves[0], halves[1])) == (spot, word_for(floe, spot))
+      middle = lines[2 * row + 1][5 * column + 2]
+      trail: Char? = if middle is '↑' | '↓' | '←' | '→' | '≈' { middle } else { none }
+      expect (spot, trail) == (spot, trail_for(floe, shifts, spot))
     }
   }
 }
@@ -125,16 +142,17 @@ pub fn expect_gauge_shows(gauge: Str, floe: Floe, shows_moves: Bool) {
   marks = read_dial(gauge)
   expect marks.filter(mark => mark.symbol == '●')[..] is [now] and now.fits(floe)
   if shows_moves {
-    expect_forecast(gauge, floe, :north, '↑', row: 14)
-    expect_forecast(gauge, floe, :south, '↓', row: 15)
-    expect_forecast(gauge, floe, :west, '←', row: 16)
-    expect_forecast(gauge, floe, :east, '→', row: 17)
+    expect_forecast(gauge, floe, :north, row: 14)
+    expect_forecast(gauge, floe, :south, row: 15)
+    expect_forecast(gauge, floe, :west, row: 16)
+    expect_forecast(gauge, floe, :east, row: 17)
   } else {
     expect marks.size == 1 and crop(gauge, 0, 14, 33, 4).all(line => line.is_blank())
   }
 }
 
-fn expect_forecast(gauge: Str, floe: Floe, direction: Direction, arrow: Char, row: Size) {
+fn expect_forecast(gauge: Str, floe: Floe, direction: Direction, row: Size) {
+  arrow = arrow_for(direction)
   line = crop(gauge, 0, row, 33, 1)[0]
   marks = read_dial(gauge)
   own_mark = marks.first_where(mark => mark.symbol == arrow)
@@ -172,10 +190,7 @@ table excuse(reason: Refusal) -> Str {
 fn outcome(before: Floe, turn: Turn) -> Text {
   lean = turn.moved.tilt()
   match turn.shifts.first_where(shift => shift.cause is :slide(_))?.cause {
-    some(:slide(:north)) => "slide ↑"
-    some(:slide(:south)) => "slide ↓"
-    some(:slide(:west)) => "slide ←"
-    some(:slide(:east)) => "slide →"
+    some(:slide(way)) => "slide {arrow_for(way)}"
     _ if swimmers(turn.moved) > swimmers(before) => "splash"
     _ if swimmers(turn.settled) < swimmers(before) => "haul out"
     _ if max(lean.east.abs(), lean.south.abs()) >= before.grip => "all hold"

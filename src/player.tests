@@ -21,15 +21,16 @@ pub fn Player.press(edit self, keys: Str) -> Text {
   @look()
 }
 
-// Waits for the next timer, or returns false if there's none.
-pub fn Player.wait(edit self) -> Bool {
-  @session.advance(@session.next_timeout() else return false)
-  true
+// Waits for the next timer, if there is one, and returns how long that took.
+pub fn Player.wait(edit self) -> Duration? {
+  delay = try @session.next_timeout()
+  @session.advance(delay)
+  delay
 }
 
 // Returns each screen that's shown until nothing more is due.
 pub fn Player.watch(edit self) -> List<Text> {
   var screens: List<Text> = [@look()]
-  while @wait() { screens.push(@look()) }
+  while @wait() is not none { screens.push(@look()) }
   screens
 }

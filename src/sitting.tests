@@ -135,7 +135,8 @@ fn Sitting.expect_on_screen(self, edit player: Player) {
   }
 
   can_move = not is_solved(@floe()) and not @is_sliding()
-  expect_board_shows(crop(screen, 0, 1, 45, 18).join("\n"), @shown_floe())
+  shifts = if @turn is some(turn) { turn.shifts[..@shifts_shown] } else { [] }
+  expect_board_shows(crop(screen, 0, 1, 45, 18).join("\n"), @shown_floe(), shifts)
   expect_gauge_shows(crop(screen, 47, 1, 33, 18).join("\n"), @shown_floe(), can_move)
 
   // A story that takes both rows may have lost its start.
@@ -152,7 +153,7 @@ fn press(edit player: Player, edit sitting: Sitting, key: Str) {
 }
 
 fn watch_one_shift(edit player: Player, edit sitting: Sitting) {
-  expect player.wait() == sitting.is_sliding()
+  expect (player.wait() is not none) == sitting.is_sliding()
   if sitting.is_sliding() {
     sitting.shifts_shown += 1
     sitting.expect_on_screen(edit player)
@@ -163,6 +164,7 @@ const move_keys = ["w", "s", "a", "d", "k", "j", "h", "l", "\x1b[A", "\x1b[B", "
 const other_keys = ["u", "z", "\x7f", "r", " ", " ", "n", "p", "\r", "x"]
 
 test "the screen follows a plain version of the sitting, whatever is pressed" (seed: u64) {
+  set_time_limit(120s)
   var rng = random.new(seed), player = Player(), sitting = Sitting {}
   for _ in 0..rng.below(12) { press(edit player, edit sitting, "n") }
   for _ in 0..50 {

@@ -1,3 +1,4 @@
+import ./onlooker { crop }
 import ./player { Player }
 import ./solver { solve }
 
@@ -132,4 +133,61 @@ test "? shows the rules in full, and the game waits behind them" {
     and page.contains("to go back")
   expect screen_after("d?dur?") == screen_after("d")
   expect screen_after("?\x1b") == screen_after("")
+}
+
+test "a slide waits behind the rules too" {
+  var player = Player()
+  before = player.press(avalanche)
+  _ = player.press("?")
+  expect player.watch().size == 1 and player.press("?") == before
+  expect player.watch().last() == screen_after(avalanche)
+}
+
+fn delays_after(keys: Str) -> List<Duration> {
+  var player = Player(), delays = List<Duration>()
+  _ = player.press(keys)
+  while player.wait() is some(delay) {
+    delays.push(delay)
+    _ = player.look()
+  }
+
+  delays
+}
+
+test "there's a pause before each walrus moves, and a slide itself is quick" {
+  expect delays_after(avalanche) == List.filled(6, 400ms)
+
+  // A step south from there sends a 2 sliding three squares.
+  expect delays_after(avalanche + "s") == [400ms, 90ms, 90ms]
+}
+
+test "slides carry on after keys that arrive just as a shift falls due" {
+  var player = Player()
+  _ = player.press(avalanche)
+  _ = player.wait()
+  _ = player.press(each(" ", "ud"))
+  expect player.watch().last() == screen_after(avalanche)
+}
+
+test "keys that arrive together act as they would one by one" (choices: List<u8>) {
+  keys = "wasdwasdwasdur np\r?".char_list()
+  typed = choices.first_items(40).map(choice => "{keys[choice % keys.size]}")
+  var patient = Player()
+  _ = patient.press(avalanche)
+  for key in typed {
+    _ = patient.watch()
+    _ = patient.press(key)
+  }
+
+  expect patient.watch().last() == screen_after(avalanche + typed.join(""))
+}
+
+test "a larger window has the same screen in its middle" {
+  expect crop(screen_after(avalanche, (100, 30)), 10, 3, 80, 24)
+    == crop(screen_after(avalanche), 0, 0, 80, 24)
+}
+
+test "a win in par is said to be the best there is" {
+  expect screen_after("dddws")
+    .contains("It can't be done in fewer moves.\nPress Enter for the next floe.")
 }
