@@ -59,6 +59,12 @@ pub fn App.shown_floe(self) -> read Floe {
 }
 
 pub fn App.show_next_shift(edit self) {
+  claim if (old @replay) is some(before) and before.is_playing() {
+    @replay is some(after)
+      and after.turn == before.turn
+      and after.shown.size == before.shown.size + 1
+  }
+
   if edit @replay is some(replay) { replay.advance() }
 }
 
