@@ -26,8 +26,6 @@ pub proof fn is_in_reading_order() {
   claim every j in 0..all_spots.size {
     every i in 0..j { rulebook.reads_no_later(all_spots[i], all_spots[j]) }
   }
-
-  prove every i, spot in all_spots { i == (spot.south + sea_reach) * 9 + spot.east + sea_reach }
 }
 
 fn list_spots() -> List<Spot> {

@@ -179,8 +179,6 @@ pub fn Floe.next_shift(self) -> Shift? {
   claim if result is some(shift) { scene(self).is_due(shift) } else { scene(self).is_at_rest() }
   claim every due: Shift {
     if scene(self).is_due(due) { result == due and not scene(self).is_at_rest() }
-  } by {
-    rulebook.order_is_fixed(self, due, result else due)
   }
 
   @next_slide() else @next_haul_out()
@@ -285,8 +283,8 @@ pub fn Floe.settle(edit self) -> List<Shift> {
 
   var shifts = List<Shift>()
   loop {
+    // The floe is as the shifts so far have left it.
     invariant scene(self) == scene(old self).after_all(shifts)
-    invariant every i, shift in shifts { scene(old self).after_all(shifts[..i]).is_due(shift) }
     decreases (changes_left(@herd), 2 * tilt.max_lean - steepness(@tilt()))
 
     shifts.push(@advance() else return shifts)

@@ -33,14 +33,12 @@ pub fn Replay.is_playing(self) -> Bool {
 pub fn Replay.advance(edit self) {
   claim @turn == old @turn and @shown.size == min(old @shown.size + 1, @turn.shifts.size)
 
-  prove @shown == @turn.shifts[..@shown.size]
   prove if @is_playing() {
     scene(@floe).is_due(@turn.shifts[@shown.size])
   } else {
     scene(@floe).is_at_rest()
   }
 
-  prove @floe.next_shift() == @turn.shifts.get(@shown.size)
   if @floe.advance() is some(shift) { @shown.push(shift) }
 }
 
