@@ -153,7 +153,7 @@ pub fn App.is_all_solved(self) -> Bool { @best.all(moves => moves is not none) }
 // After a win, goes on to the next floe that hasn't been solved, if there is one.
 pub fn App.go_on(edit self) {
   claim terminates
-  claim if (old self).is_won() and @best.has(none) {
+  claim if is_solved((old self).game().now.floe) and @best.has(none) {
     @best[@current] is none
   } else {
     self == old self

@@ -65,6 +65,10 @@ pub fn Floe.new(slab: Slab, grip: Grip, mother: Spot, calf: Spot) -> Floe? {
 
 // Adds a walrus to the herd, and returns false if there's no room for it there.
 pub fn Floe.add(edit self, walrus: Walrus) -> Bool {
+  claim result
+    == ((old @herd).size < 49
+      and walrus.state is not :swimming
+      and scene(old self).is_free_ice(walrus.spot))
   claim @herd == if result { old @herd + [walrus] } else { old @herd }
 
   if @herd.size == max_herd or not walrus.is_on_ice() or not @is_free_ice(walrus.spot) {

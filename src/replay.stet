@@ -25,6 +25,7 @@ pub fn Replay.rewind(edit self) {
 }
 
 pub fn Replay.is_playing(self) -> Bool {
+  claim result == (@shown != @turn.shifts)
   claim result or @floe == @turn.settled
 
   @shown.size < @turn.shifts.size
