@@ -38,21 +38,46 @@ The gauge shows the tilt now (●), the tilt right after each of your four moves
 and where the tilt would end up. Sleepers stay put while ● is inside the box.
 
 ## What's proved
+src/rulebook.stet states the rules above a second time, apart from the code, and the code is proved
+to follow it. All that they share is `Slab.ground`, which is proved to give back the ground that was
+set.
+
 For any floe, and not only these twelve:
 - Two walruses never occupy the same ice, and a turn never loses one or changes its weight.
 - The tilt is the exact sum of weight times distance.
+- A move is refused just when the rules forbid it, and then the position doesn't change. Otherwise
+  it shifts only the mother, her calf and a lighter neighbor in her way, each by one square.
+- After the move come just the slides and haul-outs that the rules call for, in their order, with
+  every tie settled as above. The turn lists them all, and ends on the floe that they leave.
+- A slide goes on until the sleeper is blocked or falls in. A walrus who hauls out is awake for good.
 - Every turn comes to an end, without a crash. By then nobody is left who can slide, and nobody is
   left swimming while an edge is free.
-- The next to slide is the sleeper farthest downhill, with ties in reading order. The next to haul
-  out is the heaviest swimmer, and no free edge is lower than the one that it takes.
-- The mother's own move shifts nobody but her calf and a lighter neighbor in her way. She can always
-  shove such a neighbor if there's room behind it, and a refused move changes nothing.
-- Undo brings back exactly the position before the last move or restart.
+
+For the actions that the keys call, in src/app.stet:
+- A move plays exactly that turn, even during a slide. A solved floe takes no move.
+- Undo brings back exactly the position before the last move or restart, and restart brings back the
+  floe's first position.
+- Play on one floe leaves the others' positions, histories and best scores as they were. Changing
+  floes or watching a slide changes none of those on any floe.
+- Only a win sets a best score, and that's never lost or made worse.
+- The floe that's handed to the screen goes through the turn's own shifts, one at a time and in
+  order. Once they've all been shown, it's the floe that's being played.
+
+On the gauge's dial, the place that's worked out for a tilt is never on the floe's high side, and is
+inside the box just when the tilt is too slight for a slide. Drawing the mark there is only tested.
+
+The proofs stop at those actions, and don't cover the keys or the drawing. Outside a turn, they
+don't rule out a crash. Indexes and arithmetic there are checked at run time.
 
 ## What's only tested
-- The meanings of "room", "edge" and "lower" that those proofs use, the ties between edges, waking
-  after a dunking, and where the mother can't go. All the rules are compared with a second, plain
-  version of them on random floes.
-- That every floe can be solved, and that its par is the fewest moves. A search checks both.
-- The keys, the screen, the animation and the gauge, which gets its forecast by playing the turn on
-  a copy.
+- The screen. Tests read every square of the board, the dial and the gauge's table back from what's
+  drawn, and compare them with the position, on random floes and all through these twelve. That
+  includes the forecast, which the gauge gets by playing the turn on a copy. Of the colors, only the
+  herd's hides and the shading of the ice are tested.
+- Which action each key calls, which unsolved floe Enter picks, the title row, the story and the
+  messages. These are compared with a plain version of a sitting, after every key of a random run.
+- The pace of the slides, typing ahead, the rules page, and putting the terminal back.
+- Reading a floe from its picture, that every floe can be solved, and that its par is the fewest
+  moves. A search checks the last two.
+- That the rulebook says what this page does. The game is compared with examples, and on random
+  floes with another, plain version of the rules.
