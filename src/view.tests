@@ -191,3 +191,9 @@ test "a win in par is said to be the best there is" {
   expect screen_after("dddws")
     .contains("It can't be done in fewer moves.\nPress Enter for the next floe.")
 }
+
+test "a swimmer who is shoved onto a waiting one doesn't make it vanish" {
+  // On the ninth floe, this fills every edge, and then shoves a 2 and a 3 into the same square.
+  screen = screen_after("nnnnnnnndddsdwssdssaswwwwawwsaswdwdaswd")
+  expect crop(screen, 30, 3, 5, 2) == ["▗>m+1", "≈|3|≈"]
+}
