@@ -20,6 +20,23 @@ test "every square of the board shows what's there" (seed: u64) {
   }
 }
 
+// Counts the calf, each pair of tusks, and the number after each +.
+fn count_heads(board: Str) -> Int {
+  var heads = board.count("°m°")
+  for label in "M123456789".chars { heads += board.count("|{label}|") }
+  for rest in board.split('+').list()[1..] {
+    heads += rest[..rest.skip(0, ascii_set("0123456789"))].to_int() else panic("a + has no number")
+  }
+
+  heads
+}
+
+test "nobody is ever missing from the board" (seed: u64) {
+  for position in random_positions(seed) {
+    expect count_heads(draw(position, []).text()) == position.herd.size + 2
+  }
+}
+
 test "a slide leaves arrows, and hauling out leaves a wake, but neither hides a walrus" {
   var slid = picture.read("c~ M~ . . 9 . .", 9)
   shifts = slid.settle()

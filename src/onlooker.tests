@@ -25,8 +25,17 @@ pub fn style_at(frame: Frame, column: Int, row: Int) -> Style {
   panic("nothing is drawn there")
 }
 
-// Returns a picture's word for a square. A swimmer is as in "3~", and the empty center is "*".
+// Returns a picture's word for a square. A swimmer is as in "3~", or "3~+2" if two more share its
+// square, and the empty center is "*".
 fn read_square(top: Str, bottom: Str) -> Text {
+  (head, some(others)) = top.cut('+') else return read_uncounted(top, bottom)
+
+  // The count covers the end of a face.
+  face = ["▗^m^▖", "▗>m<▖", " ▄▄▄ "].first_where(whole => whole.starts_with(head)) else top
+  "{read_uncounted(face, bottom)}+{others}"
+}
+
+fn read_uncounted(top: Str, bottom: Str) -> Text {
   waves = if bottom.starts_with("≈") and bottom.ends_with("≈") { "~" } else { "" }
   if bottom.contains("°m°") { return "c{waves}" }
   if bottom.split('|').list()[..] is [_, label, _] {
@@ -45,13 +54,16 @@ fn read_square(top: Str, bottom: Str) -> Text {
   if top.is_blank() and not bottom.is_blank() { "." } else { "strange ground: {top} over {bottom}" }
 }
 
-// In the water, the mother and calf hide any swimmer, and a swimmer hides those before it.
+// A shared square shows the mother or her calf, or else the last of the herd, and counts the rest.
 fn word_for(floe: Floe, spot: Spot) -> Text {
   waves = if floe.slab.ground(spot) is :water { "~" } else { "" }
-  if spot == floe.mother { return "M{waves}" }
-  if spot == floe.calf { return "c{waves}" }
-  if floe.herd.last_where(walrus => walrus.spot == spot) is some(walrus) {
-    return "{walrus.weight}{if walrus.state is :awake { "!" } else { waves }}"
+  var animals = floe.herd
+    .filter(walrus => walrus.spot == spot)
+    .map(walrus => "{walrus.weight}{if walrus.state is :awake { "!" } else { waves }}")
+  if spot == floe.mother { animals.push("M{waves}") }
+  if spot == floe.calf { animals.push("c{waves}") }
+  if animals.pop() is some(front) {
+    return if animals.is_empty() { front } else { "{front}+{animals.size}" }
   }
 
   match floe.slab.ground(spot) {
