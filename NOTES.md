@@ -17,7 +17,8 @@
 6. What the gauge says a move will do is what the move does, and undo takes back exactly one move,
    however many have been made.
 7. Every floe can be solved.
-8. The screen shows the position as it is, with north at the top and east on the right.
+8. The screen shows the position as it is, with north at the top and east on the right. Every
+   animal is either drawn or counted.
 9. Play on one floe leaves the others as they were.
 
 ## Other rules that a player would notice
@@ -30,6 +31,6 @@
 - The gauge says "all hold" when a tilt would be steep, but every sleeper is blocked.
 - A swimmer waits in the water, from turn to turn, while no edge is free. It blocks nobody there.
 - Swimmers of equal weight haul out in the reading order of where they lay when the floe began.
-- A square of water shows only one of those who are in it, and the mother or her calf comes first.
+- In a shared square of water, the mother or her calf is the one who's drawn in front.
 - Ice is an edge only if there's water directly north, south, east or west of it.
 - The mother can swim up to four squares from the center along each axis.

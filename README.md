@@ -33,6 +33,7 @@ It needs a window of at least 80 by 24, and respects `NO_COLOR`. It saves nothin
   calf never slide.
 - **Dunking.** When nobody can slide, the heaviest swimmer hauls out at the lowest free edge, with
   ties in reading order. That may start more slides. It stays awake, and never slides again.
+  Swimmers can share a square, where `+1` means that one more is behind the one that you see.
 
 The gauge shows the tilt now (●), the tilt right after each of your four moves, what would follow,
 and where the tilt would end up. Sleepers stay put while ● is inside the box.

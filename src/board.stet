@@ -28,6 +28,7 @@ pub fn draw(floe: Floe, shifts: [Shift]) -> Frame {
   for walrus in floe.herd { draw_walrus(edit frame, floe, walrus) }
   draw_animal(edit frame, floe, floe.mother, family_hide, "^m^", "M")
   draw_calf(edit frame, floe)
+  for walrus in floe.herd { draw_company(edit frame, floe, walrus.spot) }
   frame
 }
 
@@ -107,6 +108,17 @@ fn draw_calf(edit frame: Frame, floe: Floe) {
   put(edit frame, floe.calf, 0, 0, " ▄▄▄ ", outline)
   draw_flanks(edit frame, floe, floe.calf, "▗   ▖", outline)
   put(edit frame, floe.calf, 1, 1, "°m°", Style { color: ivory, background: family_hide })
+}
+
+// A square of water can hold any number, but has room to draw only one. This counts the rest.
+fn draw_company(edit frame: Frame, floe: Floe, spot: Spot) {
+  animals = floe.herd.count(walrus => walrus.spot == spot)
+    + [floe.mother, floe.calf].count(place => place == spot)
+  if animals > 1 {
+    badge = "+{animals - 1}"
+    style = Style { color: ivory, background: alarm, bold: true }
+    put(edit frame, spot, square_columns - badge.size, 0, badge, style)
+  }
 }
 
 // In the water, waves hide them.

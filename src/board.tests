@@ -37,6 +37,12 @@ test "nobody is ever missing from the board" (seed: u64) {
   }
 }
 
+test "a swimmer who falls in behind the calf is counted there" {
+  var slid = picture.read("~ . . . 9 c~ M~", 9)
+  _ = slid.advance()
+  expect crop(draw(slid, []).text(), 30, 8, 5, 2) == [" ▄▄+1", "≈°m°≈"]
+}
+
 test "a slide leaves arrows, and hauling out leaves a wake, but neither hides a walrus" {
   var slid = picture.read("c~ M~ . . 9 . .", 9)
   shifts = slid.settle()

@@ -25,8 +25,9 @@ const sections = [
   ),
   (
     "Dunking",
-    "When the sliding stops, the heaviest swimmer hauls out at the lowest free edge. It's now "
-      + "awake (OmO), and never slides again.",
+    "Swimmers can share a square, where +1 means that one more is behind. When the sliding "
+      + "stops, the heaviest swimmer hauls out at the lowest free edge. It's now awake (OmO), and "
+      + "never slides again.",
   ),
 ]
 
