@@ -197,3 +197,20 @@ test "a swimmer who is shoved onto a waiting one doesn't make it vanish" {
   screen = screen_after("nnnnnnnndddsdwssdssaswwwwawwsaswdwdaswd")
   expect crop(screen, 30, 3, 5, 2) == ["▗>m+1", "≈|3|≈"]
 }
+
+test "a story that's too long says that its start is gone, and begins with a whole event" {
+  // The first step north on the seventh floe sets off ten events.
+  story = screen_after("nnnnnnw").lines()[story_row..message_row].join(" ")
+  expect story.split_text(" › ").list() == [
+    "…",
+    "3 hauls out",
+    "4 slides east, splash!",
+    "4 hauls out",
+    "2 slides east",
+    "7 slides east",
+    "6 slides east",
+    "6 slides east",
+    "7 slides east",
+    "3 slides east",
+  ]
+}
