@@ -1,6 +1,7 @@
 // Presses keys at random, and after each one compares the whole screen with a plain version of a
 // sitting. That keeps the keys that were pressed on each floe, where the real one keeps positions.
 import random
+import extra/tui
 import ./chart { Direction }
 import ./floe { Floe, Refusal, Shift }
 import ./game { Turn, is_solved, take_turn }
@@ -88,8 +89,8 @@ fn Sitting.shown_floe(self) -> Floe {
   shown
 }
 
-fn Sitting.story(self) -> Text {
-  turn = @turn else return ""
+fn Sitting.story(self) -> List<Text> {
+  turn = @turn else return []
   shove: List<Shift> = if turn.shove is some(shift) { [shift] } else { [] }
   shifts = shove + turn.shifts[..@shifts_shown]
   var events = List<Text>()
@@ -108,7 +109,21 @@ fn Sitting.story(self) -> Text {
     events.push("{turn.moved.herd[shift.who].weight} {action}{splash}")
   }
 
-  events.join(" › ")
+  events
+}
+
+// The story is whole, or else says that it isn't. It loses only whole events, from its start, and
+// no more of them than it has to.
+fn expect_story_tells(story: Str, events: [Text]) {
+  told = story.strip_prefix("… › ") else {
+    expect story == events.join(" › ")
+    return
+  }
+
+  lost = events.size - told.split_text(" › ").size
+  expect lost > 0 and told == events[lost..].join(" › ")
+  longer = if lost == 1 { events.join(" › ") } else { "… › {events[lost - 1]} › {told}" }
+  expect tui.wrap([tui.Run { text: longer }], 80).size > 2
 }
 
 fn Sitting.message(self) -> Text {
@@ -138,11 +153,7 @@ fn Sitting.expect_on_screen(self, edit player: Player) {
   shifts = if @turn is some(turn) { turn.shifts[..@shifts_shown] } else { [] }
   expect_board_shows(crop(screen, 0, 1, 45, 18).join("\n"), @shown_floe(), shifts)
   expect_gauge_shows(crop(screen, 47, 1, 33, 18).join("\n"), @shown_floe(), can_move)
-
-  // A story that takes both rows may have lost its start.
-  story = crop(screen, 0, 19, 80, 2)
-  expect words_of(story) == @story()
-    or (not story[1].is_blank() and @story().ends_with(words_of(story)))
+  expect_story_tells(words_of(crop(screen, 0, 19, 80, 2)), @story())
   expect words_of(crop(screen, 0, 21, 80, 2)).starts_with(@message())
 }
 
@@ -188,6 +199,16 @@ test "the screen is right all the way through each floe, and undo leaves its mar
   win(edit player, edit sitting)
   for key in [" ", "a", "r", "u", "\r", "p", "u", "\r"] { press(edit player, edit sitting, key) }
   expect sitting.marks[sitting.current] == "*"
+}
+
+test "the screen is right all the way through a long chain of slides" {
+  var player = Player(), sitting = Sitting {}
+  for key in each("nnaaaaa", "nnndwd", "nnnnnnaawdd", "nnnnnnnssas", "pasaadss").chars {
+    press(edit player, edit sitting, "{key}")
+    while sitting.is_sliding() { watch_one_shift(edit player, edit sitting) }
+  }
+
+  expect crop(player.look(), 0, 19, 1, 1) == ["…"]
 }
 
 test "Enter passes over solved floes" {
