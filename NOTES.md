@@ -26,6 +26,7 @@
 - A solved floe takes no more moves, until an undo or a restart.
 - Each floe keeps its position and its undo history while another is played.
 - A slide waits while the rules page is open.
+- A story that's too long for its two rows drops its first events, and begins with `…`.
 - The title row marks a solved floe with `o`, or `*` if it was solved in par. Undo doesn't take a
   mark away.
 - The gauge says "all hold" when a tilt would be steep, but every sleeper is blocked.

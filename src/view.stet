@@ -121,12 +121,16 @@ fn draw_title(edit frame: Frame, app: App) {
   }
 }
 
-// If the story is too long for its rows, its start scrolls away.
+// If the story is too long for its rows, an ellipsis takes the place of its first events.
 fn draw_story(edit frame: Frame, replay: Replay) {
   events = replay.story().map(shift => words.event(shift, replay.floe))
-  lines = tui.wrap([Run { text: events.join(" › "), style: Style { color: :cyan } }], columns)
-  for row, line in lines.last_items(message_row - story_row) {
-    frame.put_row(0, story_row + row, line)
+  for first in 0..events.size {
+    text = "{if first > 0 { "… › " } else { "" }}{events[first..].join(" › ")}"
+    lines = tui.wrap([Run { text, style: Style { color: :cyan } }], columns)
+    if lines.size <= message_row - story_row {
+      for row, line in lines { frame.put_row(0, story_row + row, line) }
+      return
+    }
   }
 }
 
