@@ -36,3 +36,11 @@ test "it says so if there's no terminal" {
   Terminal.attached = false
   expect main() == 1 and Log.lines.any(line => line.contains("can't use the terminal"))
 }
+
+test "Esc leaves the rules, even if the next key comes right behind it" {
+  run_as_written()
+  Stdin.after(1s, "?")
+  Stdin.after(2s, "\x1bdddws")
+  Stdin.after(3s, "q")
+  expect main() == 0 and Stdout.out.contains("Your calf is in the sun!")
+}
