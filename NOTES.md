@@ -23,6 +23,7 @@
 
 ## Other rules that a player would notice
 - A key that's pressed during a slide acts at once, as it would have after the slide.
+- Alt and a key is read as Esc and then that key.
 - A solved floe takes no more moves, until an undo or a restart.
 - Each floe keeps its position and its undo history while another is played.
 - A slide waits while the rules page is open.

@@ -20,7 +20,8 @@ fn run_on_screen(edit app: App) -> ui.Ending {
   (ending, received) = terminal.full_screen(time_to_stop, screen => with ScreenIo = screen.io() {
     // `ui.run` would copy the whole undo history at each key.
     ui.run_without_undo(
-      ui.Options { uses_mouse: false },
+      // With Alt in use, Esc and a key right behind it would be read as one.
+      ui.Options { uses_mouse: false, uses_alt: false },
       (edit provider) => with ui.View = edit provider { view.show(edit app) },
     )
   })

@@ -17,7 +17,7 @@ pub fn Player.frame(edit self) -> Frame {
 pub fn Player.look(edit self) -> Text { @frame().text() }
 
 pub fn Player.press(edit self, keys: Str) -> Text {
-  @session.send_keys(keys)
+  @session.send_keys(keys, uses_alt: false)  // as main does
   @look()
 }
 
