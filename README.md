@@ -62,7 +62,8 @@ For the actions that the keys call, in src/app.stet:
   floes or watching a slide changes none of those on any floe.
 - Only a win sets a best score, and that's never lost or made worse.
 - The floe that's handed to the screen goes through the turn's own shifts, one at a time and in
-  order. Once they've all been shown, it's the floe that's being played.
+  order. Once they've all been shown, it's the floe that's being played. Watching again starts the
+  same turn's shifts over.
 
 On the gauge's dial, the place that's worked out for a tilt is never on the floe's high side, and is
 inside the box just when the tilt is too slight for a slide. Drawing the mark there is only tested.

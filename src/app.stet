@@ -42,6 +42,8 @@ pub fn App.new() -> App {
     game.start == levels[i].floe() and game.now.moves == 0 and game.past.is_empty()
   }
 
+  claim every score in result.best { score is none }
+
   App { games: levels.map(level => Game(level.floe())), best: List.filled(levels.size, none) }
 }
 
@@ -49,11 +51,18 @@ pub fn App.level(self) -> read Level { levels[@current] }
 pub fn App.game(self) -> read Game { @games[@current] }
 pub fn App.is_won(self) -> Bool { is_solved(@game().now.floe) }
 
-pub fn App.is_sliding(self) -> Bool { @replay is some(replay) and replay.is_playing() }
+pub fn App.is_sliding(self) -> Bool {
+  claim result == (@replay is some(replay) and replay.shown != replay.turn.shifts)
+
+  @replay is some(replay) and replay.is_playing()
+}
 
 // While a slide is being shown, this is behind the game.
 pub fn App.shown_floe(self) -> read Floe {
   claim @is_sliding() or result == @games[@current].now.floe
+  claim if @replay is some(replay) {
+    scene(result) == scene(replay.turn.moved).after_all(replay.shown)
+  }
 
   if @replay is some(replay) { replay.floe } else { @game().now.floe }
 }
@@ -69,6 +78,10 @@ pub fn App.show_next_shift(edit self) {
 }
 
 pub fn App.watch_again(edit self) {
+  claim if (old @replay) is some(before) {
+    @replay is some(after) and after.turn == before.turn and after.shown.is_empty()
+  }
+
   if edit @replay is some(replay) { replay.rewind() }
 }
 
