@@ -7,6 +7,13 @@
   haul out at the lowest edge of a steep floe and fall straight back in, without end.
 - Is the "coming tilt" the one that a move causes, or the one left after the slides? The gauge
   gives both, for each of the four moves.
+- Should the game wait while the window is too small? Keys still act and slides still run behind the
+  request to enlarge it, where they can't be seen. They could wait, as they do behind the rules.
+- Should capitals work, and Ctrl-H? With Caps Lock on, no letter does anything, not even Q, and
+  Backspace doesn't undo on a terminal that sends it as Ctrl-H.
+- Do terminals with only 16 colors matter? There every hide is the same red, the ripples and
+  sunbeams vanish, and the sea and low ice are two shades of cyan. They could have a palette of
+  their own. `NO_COLOR` gives a board that's easier to read.
 
 ## Rules that must always hold
 1. Two walruses never occupy the same ice, and no walrus is ever lost.
@@ -26,11 +33,13 @@
 - Alt and a key is read as Esc and then that key.
 - A solved floe takes no more moves, until an undo or a restart.
 - Each floe keeps its position and its undo history while another is played.
+- Space has nothing to show again after an undo, a restart or a change of floe.
 - A slide waits while the rules page is open.
 - A story that's too long for its two rows drops its first events, and begins with `…`.
 - The title row marks a solved floe with `o`, or `*` if it was solved in par. Undo doesn't take a
   mark away.
 - The gauge says "all hold" when a tilt would be steep, but every sleeper is blocked.
+- Marks that fall on one place of the dial hide each other, with ● in front. The table has them all.
 - A swimmer waits in the water, from turn to turn, while no edge is free. It blocks nobody there.
 - Swimmers of equal weight haul out in the reading order of where they lay when the floe began.
 - In a shared square of water, the mother or her calf is the one who's drawn in front.
