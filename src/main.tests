@@ -52,12 +52,16 @@ fn screen_after(bursts: [Text]) -> Text {
   for at, burst in bursts { Stdin.after(1s * (at + 1), burst) }
   Stdin.after(1s * (bursts.size + 1), "q")
   expect main() == 0
+  last_screen(start).text()
+}
 
+// Returns what the terminal showed when the game quit, given where its output starts.
+fn last_screen(start: Size = 0) -> tui.Frame {
   output = copy Stdout.out[start..]
   (drawn, _) = output.cut_bytes("\x1b[?1049l")  // which leaves the game's screen
   var pane = tui.Pane.new(80, 24, 0)
   _ = pane.push(drawn)
-  pane.frame(0).text()
+  pane.frame(0)
 }
 
 // One of each kind, from a letter to an escape sequence.
@@ -70,4 +74,41 @@ test "two keys that reach the terminal together act as they would apart" {
   apart = screen_after([opening, first, second])
   expect apart.contains("q quit") or apart.contains("to go back")
   expect screen_after([opening, first + second]) == apart
+}
+
+fn resize_after(time: Duration, columns: Int, rows: Int) {
+  Terminal.after(time, columns, rows)
+  Signals.after(time, :winch)
+}
+
+test "the rules stay open behind a window that's too small" {
+  run_as_written()
+  Stdin.after(1s, "?")
+  resize_after(2s, 80, 23)
+  Stdin.after(3s, "\x1b")
+  resize_after(4s, 80, 24)
+  Stdin.after(5s, "q")
+  expect main() == 0 and last_screen().text().contains("to go back")
+}
+
+test "a game that starts in a small window waits, even for keys that were typed ahead" {
+  run_as_written()
+  (Terminal.columns, Terminal.rows) = (60, 20)
+  Stdin.after(0s, "dd")
+  Stdin.after(1s, "n")
+  resize_after(2s, 80, 24)
+  Stdin.after(3s, "d")
+  Stdin.after(4s, "q")
+  expect main() == 0
+  screen = last_screen().text()
+  expect screen.starts_with("1. Hauling Out") and screen.contains("moves 1 ")
+}
+
+test "q and Ctrl-C still quit in a window that's too small" {
+  run_as_written()
+  (key, status) = each(("q", 0), ("\x03", 130))
+  Stdin.after(1s, each("d", "?"))
+  resize_after(2s, 80, 23)
+  Stdin.after(3s, key)
+  expect main() == status and Terminal.mode is :normal
 }

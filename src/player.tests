@@ -21,6 +21,16 @@ pub fn Player.press(edit self, keys: Str) -> Text {
   @look()
 }
 
+pub fn Player.resize(edit self, size: (Int, Int)) -> Text {
+  @session.resize(size)
+  @look()
+}
+
+pub fn Player.idle(edit self, time: Duration) -> Text {
+  @session.advance(time)
+  @look()
+}
+
 // Waits for the next timer, if there is one, and returns how long that took.
 pub fn Player.wait(edit self) -> Duration? {
   delay = try @session.next_timeout()

@@ -214,3 +214,30 @@ test "a story that's too long says that its start is gone, and begins with a who
     "3 slides east",
   ]
 }
+
+// Returns the gauge's reading of the tilt now, as in "W10 S1".
+fn tilt_on(screen: Str) -> Text { crop(screen, 49, 14, 9, 1)[0].words().list().join(" ") }
+
+test "keys do nothing while the window is too small, and aren't kept for later" {
+  var player = Player()
+  _ = player.press("d")
+  _ = player.resize((60, 20))
+  _ = player.press("drn?")
+  screen = player.resize((80, 24))
+  expect screen.starts_with("1. Hauling Out") and screen.contains("moves 1 ")
+  expect tilt_on(screen) == "W10 S1"
+  expect player.press("u").contains("moves 0 ")
+}
+
+test "a slide waits while the window is too small, and then goes on" {
+  var player = Player()
+  before = player.press("nnnnnnw")
+  _ = player.resize((79, 24))
+  for _ in 0..200 { _ = player.idle(100ms) }
+  expect player.resize((80, 24)) == before and tilt_on(before) == "E15 S2"
+
+  screens = player.watch()
+  expect screens[1].lines()[story_row].starts_with("3 slides east")
+  last = screens[screens.size - 1]
+  expect tilt_on(last) == "E60 S8" and last.contains("moves 1 ")
+}
