@@ -21,6 +21,8 @@ pub fn Player.press(edit self, keys: Str) -> Text {
   @look()
 }
 
+pub fn Player.has_quit(self) -> Bool { @session.has_quit() }
+
 pub fn Player.resize(edit self, size: (Int, Int)) -> Text {
   @session.resize(size)
   @look()

@@ -1,3 +1,4 @@
+import random
 import ./onlooker { crop }
 import ./player { Player }
 import ./solver { solve }
@@ -240,4 +241,48 @@ test "a slide waits while the window is too small, and then goes on" {
   expect screens[1].lines()[story_row].starts_with("3 slides east")
   last = screens[screens.size - 1]
   expect tilt_on(last) == "E60 S8" and last.contains("moves 1 ")
+}
+
+// Plays a few keys on any floe, and stops anywhere: in mid-slide, after a win or in the rules.
+fn player_in_mid_game(seed: u64) -> Player {
+  var rng = random.new(seed), player = Player()
+  openings: List<Text> = [avalanche, "nnnnnnw", "dddws", "n".repeat(rng.below(12))]
+  _ = player.press(openings[rng.below(openings.size)])
+  keys = "wasdwasd ?".char_list()
+  for _ in 0..rng.below(4) { _ = player.press("{keys[rng.below(keys.size)]}") }
+  for _ in 0..rng.below(4) { _ = player.idle(150ms) }
+  player
+}
+
+// Every ASCII character and each arrow.
+const every_key: List<Text> =
+  List.filled_by(128, code => "{Char(u8(code))}") + [up, down, right, "\x1b[D"]
+
+test "nothing that happens in a window that's too small changes the game" (seed: u64) {
+  var rng = random.new(seed), player = player_in_mid_game(seed)
+  before = copy player.app
+  for key in every_key {
+    if key is "q" | "\x03" { continue }
+    is_narrow = rng.below(2) == 0
+    width = if is_narrow { 79 - rng.below(80) } else { 80 + rng.below(40) }
+    _ = player.resize((width, if is_narrow { rng.below(40) } else { 23 - rng.below(24) }))
+    _ = player.press(key)
+    _ = player.idle(10ms * rng.below(100))
+    expect player.app == before and not player.has_quit()
+  }
+
+  // It goes on just as if the window had never shrunk.
+  _ = player.resize((80, 24))
+  var undisturbed = player_in_mid_game(seed)
+  expect player.watch() == undisturbed.watch()
+}
+
+test "a key acts just when the window is large enough to show the game" {
+  (width, height) = (each(0, 79, 80, 81), each(0, 23, 24, 25))
+  var player = Player(each((80, 24), (60, 20)))
+  _ = player.look()
+  is_shown = player.resize((width, height)).contains("Hauling Out")
+  expect is_shown == (width >= 80 and height >= 24)
+  _ = player.press("d")
+  expect player.resize((80, 24)).contains(if is_shown { "moves 1 " } else { "moves 0 " })
 }
