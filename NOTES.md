@@ -7,8 +7,6 @@
   haul out at the lowest edge of a steep floe and fall straight back in, without end.
 - Is the "coming tilt" the one that a move causes, or the one left after the slides? The gauge
   gives both, for each of the four moves.
-- Should the game wait while the window is too small? Keys still act and slides still run behind the
-  request to enlarge it, where they can't be seen. They could wait, as they do behind the rules.
 - Should capitals work, and Ctrl-H? With Caps Lock on, no letter does anything, not even Q, and
   Backspace doesn't undo on a terminal that sends it as Ctrl-H.
 - Do terminals with only 16 colors matter? There every hide is the same red, the ripples and
@@ -27,6 +25,7 @@
 8. The screen shows the position as it is, with north at the top and east on the right. Every
    animal is either drawn or counted.
 9. Play on one floe leaves the others as they were.
+10. While the window is too small to show the game, nothing in the game changes.
 
 ## Other rules that a player would notice
 - A key that's pressed during a slide acts at once, as it would have after the slide.
@@ -34,7 +33,10 @@
 - A solved floe takes no more moves, until an undo or a restart.
 - Each floe keeps its position and its undo history while another is played.
 - Space has nothing to show again after an undo, a restart or a change of floe.
-- A slide waits while the rules page is open.
+- A slide waits while the rules page is open. After that, or after a window that was too small, the
+  next shift gets its full delay.
+- A key that's pressed in a window that's too small isn't kept for later. What counts is the
+  window's size when the key is read.
 - A story that's too long for its two rows drops its first events, and begins with `…`.
 - The title row marks a solved floe with `o`, or `*` if it was solved in par. Undo doesn't take a
   mark away.

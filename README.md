@@ -6,7 +6,8 @@ You are a mother walrus. Bring your calf from the water to the sunny middle of t
     stet build
     tmp/main
 
-It needs a window of at least 80 by 24, and respects `NO_COLOR`. It saves nothing.
+It needs a window of at least 80 by 24. In a smaller one the game waits, and you can only quit.
+It respects `NO_COLOR`, and saves nothing.
 
 | Key | What it does |
 |-|-|
@@ -68,8 +69,11 @@ For the actions that the keys call, in src/app.stet:
 On the gauge's dial, the place that's worked out for a tilt is never on the floe's high side, and is
 inside the box just when the tilt is too slight for a slide. Drawing the mark there is only tested.
 
-The proofs stop at those actions, and don't cover the keys or the drawing. Outside a turn, they
-don't rule out a crash. Indexes and arithmetic there are checked at run time.
+Whenever the view is told that the window is under 80 columns or 24 rows, no key or timer changes
+anything in the game. That it's told the true size, and that play goes on afterward, is only tested.
+
+Otherwise the proofs stop at those actions, and don't cover the keys or the drawing. Outside a turn,
+they don't rule out a crash. Indexes and arithmetic there are checked at run time.
 
 ## What's only tested
 - The screen. Tests read every square of the board, the dial and the gauge's table back from what's
@@ -78,7 +82,7 @@ don't rule out a crash. Indexes and arithmetic there are checked at run time.
   herd's hides and the shading of the ice are tested.
 - Which action each key calls, which unsolved floe Enter picks, the title row, the story and the
   messages. These are compared with a plain version of a sitting, after every key of a random run.
-- The pace of the slides, typing ahead, the rules page, and putting the terminal back.
+- The pace of the slides, typing ahead, the rules page, resizing, and putting the terminal back.
 - Reading a floe from its picture, that every floe can be solved, and that its par is the fewest
   moves. A search checks the last two.
 - That the rulebook says what this page does. The game is compared with examples, and on random

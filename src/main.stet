@@ -22,7 +22,7 @@ fn run_on_screen(edit app: App) -> ui.Ending {
     ui.run_without_undo(
       // With Alt in use, Esc and a key right behind it would be read as one.
       ui.Options { uses_mouse: false, uses_alt: false },
-      (edit provider) => with ui.View = edit provider { view.show(edit app) },
+      (edit provider) => with ui.View = edit provider { view.show(edit app, screen.size()) },
     )
   })
 

@@ -112,3 +112,15 @@ test "q and Ctrl-C still quit in a window that's too small" {
   Stdin.after(3s, key)
   expect main() == status and Terminal.mode is :normal
 }
+
+test "a key that comes at the same moment as a resize goes by the new size" {
+  run_as_written()
+  resize_after(1s, 60, 20)
+  Stdin.after(1s, "n")
+  resize_after(2s, 80, 24)
+  Stdin.after(2s, "d")
+  Stdin.after(3s, "q")
+  expect main() == 0
+  screen = last_screen().text()
+  expect screen.starts_with("1. Hauling Out") and screen.contains("moves 1 ")
+}

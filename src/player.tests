@@ -4,14 +4,14 @@ import extra/tui { Frame }
 import ./app { App }
 import ./view
 
-pub type Player { pub readonly app: App, session: ui.Session }
+pub type Player { pub readonly app: App, size: (Int, Int), session: ui.Session }
 
 pub fn Player.new(size: (Int, Int) = (80, 24)) -> Player {
-  Player { app: App.new(), session: ui.Session.new(size) }
+  Player { app: App.new(), size, session: ui.Session.new(size) }
 }
 
 pub fn Player.frame(edit self) -> Frame {
-  @session.render((edit provider) => with ui.View = edit provider { view.show(edit @app) })
+  @session.render((edit provider) => with ui.View = edit provider { view.show(edit @app, @size) })
 }
 
 pub fn Player.look(edit self) -> Text { @frame().text() }
@@ -21,10 +21,16 @@ pub fn Player.press(edit self, keys: Str) -> Text {
   @look()
 }
 
+// The view doesn't run until something else happens, as when two events arrive together.
+pub fn Player.resize_unseen(edit self, size: (Int, Int)) {
+  @size = size
+  @session.resize(size)
+}
+
 pub fn Player.has_quit(self) -> Bool { @session.has_quit() }
 
 pub fn Player.resize(edit self, size: (Int, Int)) -> Text {
-  @session.resize(size)
+  @resize_unseen(size)
   @look()
 }
 

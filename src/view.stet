@@ -40,31 +40,52 @@ table keys_for(direction: Direction) -> [Key; 3] {
   :east  => [:right, :char('d'), :char('l')]
 }
 
-// This runs again after every key or timer, so it changes the state only inside a handler.
-pub fn show(edit app: App) {
+// This runs again after every key or timer, so it changes the state only when one has come.
+// `window` is the terminal's size now, which may have changed since the last frame was laid out.
+pub fn show(edit app: App, window: (Int, Int)) {
+  // The game waits while it can't be seen.
+  claim if window.0 < 80 or window.1 < 24 { app == old app }
+
   ui.canvas((edit frame) => draw_centered(edit frame, app))
 
-  if ui.is_pressed(:char('q')) { ui.quit() }
-  if ui.is_pressed(:char('?')) { app.is_reading_rules = not app.is_reading_rules }
+  // This listens in a small window too, or the first key after it's enlarged could be lost.
+  key = pressed_key()
+  if key == :char('q') { ui.quit() }
+  if is_too_small(window) { return }
+  if key == :char('?') { app.is_reading_rules = not app.is_reading_rules }
   if app.is_reading_rules {
-    if ui.is_pressed(:escape) { app.is_reading_rules = false }
+    if key == :escape { app.is_reading_rules = false }
   } else {
-    handle_game_keys(edit app)
+    if key is some(pressed) { handle_game_key(edit app, pressed) }
     show_slides(edit app)
   }
 }
 
-fn handle_game_keys(edit app: App) {
+// Returns each key once. Those such as Ctrl-C are left to the event loop.
+fn pressed_key() -> Key? {
+  var pressed: Key? = none
+  ui.on_event(event => {
+    if event is :key(key, :plain) { pressed = key }
+    pressed is not none
+  })
+
+  pressed
+}
+
+fn handle_game_key(edit app: App, key: Key) {
   for direction in Direction.all {
-    if is_any_pressed(keys_for(direction)) { app.move(direction) }
+    if keys_for(direction).has(key) { app.move(direction) }
   }
 
-  if is_any_pressed([:char('u'), :char('z'), :backspace]) { app.undo() }
-  if ui.is_pressed(:char('r')) { app.restart() }
-  if ui.is_pressed(:char(' ')) { app.watch_again() }
-  if ui.is_pressed(:char('n')) { app.change_floe(1) }
-  if ui.is_pressed(:char('p')) { app.change_floe(-1) }
-  if ui.is_pressed(:enter) { app.go_on() }
+  match key {
+    :char('u') | :char('z') | :backspace => app.undo()
+    :char('r') => app.restart()
+    :char(' ') => app.watch_again()
+    :char('n') => app.change_floe(1)
+    :char('p') => app.change_floe(-1)
+    :enter => app.go_on()
+    else => {}
+  }
 }
 
 fn show_slides(edit app: App) {
@@ -76,10 +97,10 @@ fn show_slides(edit app: App) {
   }
 }
 
-fn is_any_pressed(keys: [Key]) -> Bool { keys.any(key => ui.is_pressed(key)) }
+fn is_too_small(size: (Int, Int)) -> Bool { size.0 < columns or size.1 < rows }
 
 fn draw_centered(edit frame: Frame, app: App) {
-  if frame.columns < columns or frame.rows < rows {
+  if is_too_small((frame.columns, frame.rows)) {
     request = Run {
       text: "Please make the window at least {columns} by {rows}, or press q to quit.",
     }

@@ -286,3 +286,15 @@ test "a key acts just when the window is large enough to show the game" {
   _ = player.press("d")
   expect player.resize((80, 24)).contains(if is_shown { "moves 1 " } else { "moves 0 " })
 }
+
+test "a key or a shift that comes along with a resize goes by the new size" {
+  var player = Player()
+  before = player.press(avalanche)
+  player.resize_unseen((60, 20))
+  _ = if each(true, false) { player.press("u") } else { player.idle(20s) }
+  expect player.resize((80, 24)) == before
+
+  _ = player.resize((60, 20))
+  player.resize_unseen((80, 24))
+  expect player.press("r").contains("moves 0 ")
+}
