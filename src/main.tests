@@ -124,3 +124,12 @@ test "a key that comes at the same moment as a resize goes by the new size" {
   screen = last_screen().text()
   expect screen.starts_with("1. Hauling Out") and screen.contains("moves 1 ")
 }
+
+test "Q quits, even from the rules in a window that's too small" {
+  run_as_written()
+  Stdin.after(1s, "?")
+  resize_after(2s, 80, 23)
+  Stdin.after(3s, "Q")
+  Stdin.after(4s, "\x03")  // This ends the test if Q doesn't.
+  expect main() == 0 and Terminal.mode is :normal
+}

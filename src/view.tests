@@ -298,3 +298,20 @@ test "a key or a shift that comes along with a resize goes by the new size" {
   player.resize_unseen((80, 24))
   expect player.press("r").contains("moves 0 ")
 }
+
+test "with Caps Lock on, the letters still move, restart and change floes" {
+  for keys in ["DDDWS", "DDDWSRLLLKJ"] {
+    screen = screen_after(keys)
+    expect screen.contains("Your calf is in the sun!") and screen.contains("moves 5 ")
+  }
+
+  expect screen_after("DDDWSR").contains("moves 0 ")
+  expect screen_after("DDDWSRLLLKJN").starts_with("2. Elbow Room")
+  expect screen_after("DDDWSRLLLKJNP").starts_with("1. Hauling Out")
+}
+
+test "Ctrl-H undoes, and doesn't move west" {
+  screen = screen_after("dd\x08")
+  expect screen.contains("moves 1 ") and tilt_on(screen) == "W10 S1"
+  expect screen_after("dd\x08Z").contains("moves 0 ")
+}
