@@ -64,8 +64,8 @@ fn last_screen(start: Size = 0) -> tui.Frame {
   pane.frame(0)
 }
 
-// One of each kind, from a letter to an escape sequence.
-const keys: List<Text> = ["d", "n", "?", " ", "\r", "\x7f", "\x1b", "\x1b[C"]
+// One of each kind, from a letter to an escape sequence. Esc and P also begin a terminal's reply.
+const keys: List<Text> = ["d", "n", "P", "?", " ", "\r", "\x7f", "\x08", "\x1b", "\x1b[C"]
 
 test "two keys that reach the terminal together act as they would apart" {
   run_as_written()

@@ -59,21 +59,21 @@ fn Sitting.visit(edit self, index: Int) { (@current, @turn, @refusal) = (index %
 
 fn Sitting.press(edit self, key: Str) {
   match key {
-    "w" | "k" | "\x1b[A" => @move(:north)
-    "s" | "j" | "\x1b[B" => @move(:south)
-    "a" | "h" | "\x1b[D" => @move(:west)
-    "d" | "l" | "\x1b[C" => @move(:east)
-    "u" | "z" | "\x7f" => {
+    "w" | "W" | "k" | "K" | "\x1b[A" => @move(:north)
+    "s" | "S" | "j" | "J" | "\x1b[B" => @move(:south)
+    "a" | "A" | "h" | "H" | "\x1b[D" => @move(:west)
+    "d" | "D" | "l" | "L" | "\x1b[C" => @move(:east)
+    "u" | "U" | "z" | "Z" | "\x7f" | "\x08" => {
       _ = @steps[@current].pop()
       @visit(@current)
     }
-    "r" => {
+    "r" | "R" => {
       if not @moves().is_empty() { @steps[@current].push(:restart) }
       @visit(@current)
     }
     " " => @shifts_shown = 0
-    "n" => @visit(@current + 1)
-    "p" => @visit(@current + 11)
+    "n" | "N" => @visit(@current + 1)
+    "p" | "P" => @visit(@current + 11)
     "\r" if is_solved(@floe()) => {
       if (@marks + @marks)[@current..].find("·") is some(ahead) { @visit(@current + ahead) }
     }
@@ -172,7 +172,7 @@ fn watch_one_shift(edit player: Player, edit sitting: Sitting) {
 }
 
 const move_keys = ["w", "s", "a", "d", "k", "j", "h", "l", "\x1b[A", "\x1b[B", "\x1b[D", "\x1b[C"]
-const other_keys = ["u", "z", "\x7f", "r", " ", " ", "n", "p", "\r", "x"]
+const other_keys = ["u", "z", "\x7f", "\x08", "r", " ", " ", "n", "p", "\r", "x"]
 
 test "the screen follows a plain version of the sitting, whatever is pressed" (seed: u64) {
   set_time_limit(120s)
@@ -180,7 +180,9 @@ test "the screen follows a plain version of the sitting, whatever is pressed" (s
   for _ in 0..rng.below(12) { press(edit player, edit sitting, "n") }
   for _ in 0..50 {
     keys = if rng.below(5) == 0 { other_keys[..] } else { move_keys[..] }
-    press(edit player, edit sitting, keys[rng.below(keys.size)])
+    key = keys[rng.below(keys.size)]
+    has_caps_lock = rng.below(3) == 0
+    press(edit player, edit sitting, if has_caps_lock { key.upper_ascii() } else { key })
     for _ in 0..rng.below(4) { watch_one_shift(edit player, edit sitting) }
   }
 }

@@ -262,7 +262,7 @@ test "nothing that happens in a window that's too small changes the game" (seed:
   var rng = random.new(seed), player = player_in_mid_game(seed)
   before = copy player.app
   for key in every_key {
-    if key is "q" | "\x03" { continue }
+    if key is "q" | "Q" | "\x03" { continue }
     is_narrow = rng.below(2) == 0
     width = if is_narrow { 79 - rng.below(80) } else { 80 + rng.below(40) }
     _ = player.resize((width, if is_narrow { rng.below(40) } else { 23 - rng.below(24) }))
@@ -314,4 +314,34 @@ test "Ctrl-H undoes, and doesn't move west" {
   screen = screen_after("dd\x08")
   expect screen.contains("moves 1 ") and tilt_on(screen) == "W10 S1"
   expect screen_after("dd\x08Z").contains("moves 0 ")
+}
+
+// Returns all that a key leads to, in a window of that size.
+fn after_key(seed: u64, size: (Int, Int), key: Str) -> (App, Bool, Text) {
+  var player = player_in_mid_game(seed)
+  _ = player.resize(size)
+  screen = player.press(key)
+  (player.app, player.has_quit(), screen)
+}
+
+test "a capital does just what its small letter does, and Ctrl-H what Backspace does" (seed: u64) {
+  set_time_limit(120s)
+  size = if seed % 4 == 3 { (60, 20) } else { (80, 24) }
+  for small in "abcdefghijklmnopqrstuvwxyz".chars {
+    expect after_key(seed, size, "{small}".upper_ascii()) == after_key(seed, size, "{small}")
+  }
+
+  expect after_key(seed, size, "\x08") == after_key(seed, size, "\x7f")
+}
+
+test "no other Ctrl key acts as its letter" {
+  // Ctrl-C quits, and Ctrl-M is Enter, which does nothing before a win.
+  var player = Player()
+  _ = player.press("dd")
+  before = copy player.app
+  for code in 0..32 {
+    if code is 3 | 8 { continue }
+    _ = player.press("{Char(u8(code))}")
+    expect player.app == before and not player.has_quit()
+  }
 }
