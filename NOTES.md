@@ -7,8 +7,6 @@
   haul out at the lowest edge of a steep floe and fall straight back in, without end.
 - Is the "coming tilt" the one that a move causes, or the one left after the slides? The gauge
   gives both, for each of the four moves.
-- Should capitals work, and Ctrl-H? With Caps Lock on, no letter does anything, not even Q, and
-  Backspace doesn't undo on a terminal that sends it as Ctrl-H.
 - Do terminals with only 16 colors matter? There every hide is the same red, the ripples and
   sunbeams vanish, and the sea and low ice are two shades of cyan. They could have a palette of
   their own. `NO_COLOR` gives a board that's easier to read.
@@ -26,6 +24,7 @@
    animal is either drawn or counted.
 9. Play on one floe leaves the others as they were.
 10. While the window is too small to show the game, nothing in the game changes.
+11. A capital does just what its small letter does.
 
 ## Other rules that a player would notice
 - A key that's pressed during a slide acts at once, as it would have after the slide.

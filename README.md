@@ -20,6 +20,8 @@ It respects `NO_COLOR`, and saves nothing.
 | ? | Show the rules |
 | q | Quit |
 
+A capital does the same as its small letter, and Ctrl-H does the same as Backspace.
+
 ## The rules
 - **Moving.** Your calf follows into each square that you leave, so turning back swaps the two of
   you. Swim around to choose a landing, because once you're on the ice you stay on it. Nobody can
@@ -82,6 +84,7 @@ they don't rule out a crash. Indexes and arithmetic there are checked at run tim
   herd's hides and the shading of the ice are tested.
 - Which action each key calls, which unsolved floe Enter picks, the title row, the story and the
   messages. These are compared with a plain version of a sitting, after every key of a random run.
+- That each capital does what its small letter does, and Ctrl-H what Backspace does.
 - The pace of the slides, typing ahead, the rules page, resizing, and putting the terminal back.
 - Reading a floe from its picture, that every floe can be solved, and that its par is the fewest
   moves. A search checks the last two.

@@ -1,6 +1,6 @@
 // What the screen shows, and what each key does.
 import extra/term_ui as ui
-import extra/tui { Frame, Key, Run, Style }
+import extra/tui { Event, Frame, Key, Run, Style }
 import ./app { App }
 import ./board
 import ./chart { Direction }
@@ -65,11 +65,21 @@ pub fn show(edit app: App, window: (Int, Int)) {
 fn pressed_key() -> Key? {
   var pressed: Key? = none
   ui.on_event(event => {
-    if event is :key(key, :plain) { pressed = key }
+    pressed = key_of(event)
     pressed is not none
   })
 
   pressed
+}
+
+// Keys that mean the same are made one here, so the rest of the view knows only small letters.
+fn key_of(event: Event) -> Key? {
+  match event {
+    :key(:char(typed), :plain) => :char(typed.lower_ascii())
+    :key(:char('h'), :ctrl) => :backspace  // as some terminals send it
+    :key(key, :plain) => key
+    else => none
+  }
 }
 
 fn handle_game_key(edit app: App, key: Key) {
