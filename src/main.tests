@@ -2,7 +2,8 @@
 import sockets { FakeSignals }
 import system { FakeEnv, FakeLog, FakeStdin, FakeStdout }
 import unix { FakeTerminal }
-import extra/tui
+import extra/tui { Color }
+import ./onlooker { crop, style_at }
 
 with Env = FakeEnv.new(),
   Log = FakeLog.new(),
@@ -47,13 +48,15 @@ test "Esc leaves the rules, even if the next key comes right behind it" {
 }
 
 // Plays a game in which each burst is typed at once, and returns the last screen before it quits.
-fn screen_after(bursts: [Text]) -> Text {
+fn frame_after(bursts: [Text]) -> tui.Frame {
   start = Stdout.out.size
   for at, burst in bursts { Stdin.after(1s * (at + 1), burst) }
   Stdin.after(1s * (bursts.size + 1), "q")
   expect main() == 0
-  last_screen(start).text()
+  last_screen(start)
 }
+
+fn screen_after(bursts: [Text]) -> Text { frame_after(bursts).text() }
 
 // Returns what the terminal showed when the game quit, given where its output starts.
 fn last_screen(start: Size = 0) -> tui.Frame {
@@ -132,4 +135,70 @@ test "Q quits, even from the rules in a window that's too small" {
   Stdin.after(3s, "Q")
   Stdin.after(4s, "\x03")  // This ends the test if Q doesn't.
   expect main() == 0 and Terminal.mode is :normal
+}
+
+const to_floe_9: List<Text> = ["nnnnnnnn"]
+
+// On the ninth floe, these are the mother, her calf, a 2, a 3, a 4, the 6 and a 9.
+fn hides_on_floe_9(screen: tui.Frame) -> List<Color> {
+  places: List<(Int, Int)> = [(7, 6), (2, 6), (17, 6), (37, 8), (22, 10), (17, 8), (32, 6)]
+  expect places.map(((column, row)) => crop(screen.text(), column, row, 1, 1)[0]).join("")
+    == "Mm23469"
+  places.map(((column, row)) => style_at(screen, column, row).background)
+}
+
+test "with 16 colors, the sea is blue, the ice is white and there are three hides" {
+  run_as_written()
+  Env.vars["TERM"] = each("xterm", "screen", "linux")
+  screen = frame_after(to_floe_9)
+  ripple = style_at(screen, 1, 1)
+  expect ripple.background == :blue and ripple.color != :blue
+  expect style_at(screen, 22, 6).background == :white
+
+  hides = hides_on_floe_9(screen)
+  (family, light, heavy) = (hides[0], hides[2], hides[5])
+  expect hides == [family, family, light, light, light, heavy, heavy]
+  expect family != light and light != heavy and heavy != family
+}
+
+test "with 16 colors, the sunbeams show on their yellow square" {
+  run_as_written()
+  Env.vars["TERM"] = "xterm"
+  screen = frame_after([])
+  expect crop(screen.text(), 20, 9, 5, 1) == [`-\|/-`]
+  sunbeam = style_at(screen, 20, 9)
+  expect sunbeam.color != sunbeam.background and sunbeam.background == :yellow
+}
+
+test "with 16 colors, low ice is still white, and trails and alarms show" {
+  run_as_written()
+  Env.vars["TERM"] = "xterm"
+  screen = frame_after(["nnnnnnw"] + List.filled(10, ""))  // The slides end while it waits.
+  expect screen.text().contains("E60  S8")
+  for (column, row, mark) in [(32, 6, "→"), (39, 7, "!"), (39, 11, "!")] {
+    expect crop(screen.text(), column, row, 1, 1) == [mark]
+    style = style_at(screen, column, row)
+    expect style.background == :white and style.color != :white
+  }
+}
+
+fn numbered(numbers: [u8]) -> List<Color> { numbers.map(number => Color.numbered(number)) }
+
+test "with 256 colors, the board has its full range" {
+  run_as_written()
+  Env.vars["TERM"] = "xterm-256color"
+  screen = frame_after(to_floe_9)
+  expect hides_on_floe_9(screen) == numbered([167, 167, 131, 131, 131, 236, 236])
+
+  // The fourth row of squares crosses the sea, and ice that dips by different amounts.
+  expect List.filled_by(9, square => style_at(screen, 5 * square, 7).background)
+    == numbered([23, 195, 189, 195, 189, 195, 189, 195, 23])
+}
+
+test "with NO_COLOR, there's none" {
+  run_as_written()
+  (Env.vars["TERM"], Env.vars["NO_COLOR"]) = ("xterm", "1")
+  for row in frame_after(to_floe_9).runs() {
+    expect row.all(run => run.style.color == :usual and run.style.background == :usual)
+  }
 }
