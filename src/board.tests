@@ -1,4 +1,4 @@
-import ./onlooker { crop, expect_board_shows, style_at }
+import ./onlooker { crop, expect_16_colors_are_clear, expect_board_shows, style_at }
 import ./picture
 import ./samples { random_positions }
 
@@ -69,4 +69,23 @@ test "the ice is bluer on the low side" {
   board = draw(picture.read("c~ . 9\n. . .\nM~ . .", 20), [])
   expect red_at(board, 1, 0) < red_at(board, -1, 0)
   expect red_at(board, 0, -1) < red_at(board, 0, 1)
+}
+
+// Returns what a terminal with 16 colors makes of a frame.
+fn in_16_colors(frame: Frame) -> Frame {
+  var pane = tui.Pane.new(80, 24, 0)
+  for row in frame.runs() { _ = pane.push(tui.format_runs(row, :ansi16) + "\r\n") }
+  pane.frame(0)
+}
+
+test "with 16 colors, everything on any board can be told apart" (seed: u64) {
+  set_time_limit(120s)
+  positions = random_positions(seed)
+  for position in positions.first_items(3) + positions.last_items(3) {
+    expect_16_colors_are_clear(in_16_colors(draw(position, [])), top: 0)
+
+    var settled = copy position
+    shifts = settled.settle()
+    expect_16_colors_are_clear(in_16_colors(draw(settled, shifts)), top: 0)
+  }
 }

@@ -3,7 +3,7 @@ import sockets { FakeSignals }
 import system { FakeEnv, FakeLog, FakeStdin, FakeStdout }
 import unix { FakeTerminal }
 import extra/tui { Color }
-import ./onlooker { crop, style_at }
+import ./onlooker { crop, expect_16_colors_are_clear, style_at }
 
 with Env = FakeEnv.new(),
   Log = FakeLog.new(),
@@ -180,6 +180,17 @@ test "with 16 colors, low ice is still white, and trails and alarms show" {
     style = style_at(screen, column, row)
     expect style.background == :white and style.color != :white
   }
+}
+
+test "with 16 colors, every floe is clear, and has the same characters as with more" {
+  run_as_written()
+  bursts: List<Text> = ["n".repeat(each(0..12)), each("", "dddsdw", "waasaw"), ""]
+  Env.vars["TERM"] = "xterm"
+  screen = frame_after(bursts)
+  expect_16_colors_are_clear(screen, top: 1)
+
+  Env.vars["COLORTERM"] = "truecolor"
+  expect screen_after(bursts) == screen.text()
 }
 
 fn numbered(numbers: [u8]) -> List<Color> { numbers.map(number => Color.numbered(number)) }

@@ -1,6 +1,6 @@
 // Reads what's drawn as a player would, for other tests to compare with the position. It takes no
 // measure and no symbol from the code that draws.
-import extra/tui { Frame, Style }
+import extra/tui { Color, Frame, Style }
 import ./chart { Direction, Spot }
 import ./floe { Floe, Refusal, Shift }
 import ./game { Turn, take_turn }
@@ -102,6 +102,69 @@ pub fn expect_board_shows(board: Str, floe: Floe, shifts: [Shift]) {
       trail: Char? = if middle is '↑' | '↓' | '←' | '→' | '≈' { middle } else { none }
       expect (spot, trail) == (spot, trail_for(floe, shifts, spot))
     }
+  }
+}
+
+type Cell { symbol: Char, style: Style }
+
+fn cells_of(frame: Frame) -> List<List<Cell>> {
+  frame.runs().map(row => {
+    row.flat_map(run => run.text.char_list().map(symbol => Cell { symbol, style: run.style }))
+  })
+}
+
+// A bright color counts as its plain one, since the Linux console has no bright backgrounds.
+fn hue(color: Color) -> Color {
+  hues: List<Color> = [:black, :red, :green, :yellow, :blue, :magenta, :cyan, :white]
+  if color is :numbered(number) and number < 16 { return hues[number % 8] }
+  expect color == :usual or hues.has(color)
+  color
+}
+
+// `screen` is what a terminal with 16 colors shows, and has the board from row `top`.
+pub fn expect_16_colors_are_clear(screen: Frame, top: Size) {
+  cells = cells_of(screen)
+  for cell in cells.flat_map(row => copy row) {
+    if cell.symbol != ' ' and cell.style.background != :usual {
+      expect (cell.symbol, hue(cell.style.color)) != (cell.symbol, hue(cell.style.background))
+    }
+  }
+
+  var hides = Map<Text, Color>()
+  for row in 0..9 {
+    for column in 0..9 {
+      halves = cells[top + 2 * row..top + 2 * row + 2].map(line => copy line[5 * column..][..5])
+      (upper, lower) = (halves[0], halves[1])
+      word = read_square(symbols(upper), symbols(lower))
+      is_sun = row == 4 and column == 4
+      ground: Color = if word.contains("~") { :blue } else if is_sun { :yellow } else { :white }
+      expect (word, hue(upper[0].style.background)) == (word, ground)
+      expect (word, hue(lower[4].style.background)) == (word, ground)
+
+      kind = kind_of(word) else {
+        expect (upper + lower).all(cell => hue(cell.style.background) == ground)
+        continue
+      }
+
+      hide = hue(lower[2].style.background)
+      expect hide is not :blue | :white | :yellow | :usual
+      hides.put(kind, hides.get(kind) else hide)
+      for other, other_hide in hides {
+        expect (kind, other, hide == other_hide) == (kind, other, kind == other)
+      }
+    }
+  }
+}
+
+fn symbols(cells: [Cell]) -> Text { cells.map(cell => "{cell.symbol}").join("") }
+
+// Which of the three hides a square's animal should have, if there's one there.
+fn kind_of(word: Str) -> Text? {
+  match word[0] {
+    'M' | 'c' => "family"
+    '1'..='4' => "light"
+    '5'..='9' => "heavy"
+    else => none
   }
 }
 
