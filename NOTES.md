@@ -7,9 +7,6 @@
   haul out at the lowest edge of a steep floe and fall straight back in, without end.
 - Is the "coming tilt" the one that a move causes, or the one left after the slides? The gauge
   gives both, for each of the four moves.
-- Do terminals with only 16 colors matter? There every hide is the same red, the ripples and
-  sunbeams vanish, and the sea and low ice are two shades of cyan. They could have a palette of
-  their own. `NO_COLOR` gives a board that's easier to read.
 
 ## Rules that must always hold
 1. Two walruses never occupy the same ice, and no walrus is ever lost.
@@ -25,6 +22,7 @@
 9. Play on one floe leaves the others as they were.
 10. While the window is too small to show the game, nothing in the game changes.
 11. A capital does just what its small letter does.
+12. With 16 colors, the sea, the ice and the three hides can always be told apart.
 
 ## Other rules that a player would notice
 - A key that's pressed during a slide acts at once, as it would have after the slide.
@@ -46,3 +44,5 @@
 - In a shared square of water, the mother or her calf is the one who's drawn in front.
 - Ice is an edge only if there's water directly north, south, east or west of it.
 - The mother can swim up to four squares from the center along each axis.
+- With 16 colors, nothing but a blank is drawn in the color of its own background. Hummocks and
+  ripples are cyan, and sunbeams are red. The characters are the same as on any other terminal.

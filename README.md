@@ -9,6 +9,9 @@ You are a mother walrus. Bring your calf from the water to the sunny middle of t
 It needs a window of at least 80 by 24. In a smaller one the game waits, and you can only quit.
 It respects `NO_COLOR`, and saves nothing.
 
+With only 16 colors, the sea is blue, the sun's square is yellow and other ice is white, however far
+it dips. You and your calf are magenta, lighter walruses are green, and the rest are black.
+
 | Key | What it does |
 |-|-|
 | arrows, WASD or HJKL | Move or shove |
@@ -80,8 +83,9 @@ they don't rule out a crash. Indexes and arithmetic there are checked at run tim
 ## What's only tested
 - The screen. Tests read every square of the board, the dial and the gauge's table back from what's
   drawn, and compare them with the position, on random floes and all through these twelve. That
-  includes the forecast, which the gauge gets by playing the turn on a copy. Of the colors, only the
-  herd's hides and the shading of the ice are tested.
+  includes the forecast, which the gauge gets by playing the turn on a copy.
+- The colors. With 16, tests read every square's ground and hide back, and check that no character
+  has its background's color. With more, they only check the hides, the sea and the ice's shading.
 - Which action each key calls, which unsolved floe Enter picks, the title row, the story and the
   messages. These are compared with a plain version of a sitting, after every key of a random run.
 - That each capital does what its small letter does, and Ctrl-H what Backspace does.

@@ -2,6 +2,7 @@
 import extra/tui { Color, Frame, Style }
 import ./chart { Spot, all_spots, center, sea_reach }
 import ./floe { Floe, Shift, Walrus, mother_weight }
+import ./palette { Palette }
 import ./words
 
 const square_columns = 5
@@ -9,26 +10,15 @@ const square_rows = 2
 pub const columns = (2 * sea_reach + 1) * square_columns
 pub const rows = (2 * sea_reach + 1) * square_rows
 
-const sea = Color.rgb(16, 58, 96)
-const ripple = Color.rgb(58, 112, 160)
-const sunlight = Color.rgb(255, 214, 80)
-const sunbeam = Color.rgb(214, 120, 0)
-const shadow = Color.rgb(96, 132, 164)
-const ivory = Color.rgb(255, 250, 235)
-const alarm = Color.rgb(210, 20, 20)
-const light_hide = Color.rgb(176, 112, 56)
-const heavy_hide = Color.rgb(72, 46, 38)
-const family_hide = Color.rgb(200, 56, 110)
-
 // Each slide among `shifts` leaves a trail.
-pub fn draw(floe: Floe, shifts: [Shift]) -> Frame {
+pub fn draw(floe: Floe, shifts: [Shift], palette: Palette) -> Frame {
   var frame = Frame.new((columns, rows))
-  for spot in all_spots { draw_ground(edit frame, floe, spot) }
-  for shift in shifts { draw_trail(edit frame, floe, shift) }
-  for walrus in floe.herd { draw_walrus(edit frame, floe, walrus) }
-  draw_animal(edit frame, floe, floe.mother, family_hide, "^m^", "M")
-  draw_calf(edit frame, floe)
-  for walrus in floe.herd { draw_company(edit frame, floe, walrus.spot) }
+  for spot in all_spots { draw_ground(edit frame, palette, floe, spot) }
+  for shift in shifts { draw_trail(edit frame, palette, floe, shift) }
+  for walrus in floe.herd { draw_walrus(edit frame, palette, floe, walrus) }
+  draw_animal(edit frame, palette, floe, floe.mother, palette.family_hide, "^m^", "M")
+  draw_calf(edit frame, palette, floe)
+  for walrus in floe.herd { draw_company(edit frame, palette, floe, walrus.spot) }
   frame
 }
 
@@ -39,93 +29,123 @@ fn put(edit frame: Frame, spot: Spot, column: Int, row: Int, text: Str, style: S
   frame.put(left + column, top + row, text, style)
 }
 
-// Ice turns from white to blue as it dips toward the water, and is faintly checkered.
-fn ground_color(floe: Floe, spot: Spot) -> Color {
-  if floe.slab.ground(spot) is :water { return sea }
-  if spot == center { return sunlight }
+// Shaded ice turns from white to blue as it dips toward the water, and is faintly checkered.
+fn ground_color(palette: Palette, floe: Floe, spot: Spot) -> Color {
+  if floe.slab.ground(spot) is :water { return palette.sea }
+  if spot == center { return palette.sunlight }
+  if palette.ice is some(color) { return color }
 
   dip = (20 + floe.tilt().depth(spot) * 9 / floe.grip).clamp(0, 56)
   shade = dip + 5 * (spot.east + spot.south).floor_mod(2)
   :rgb(u8(250 - 2 * shade), u8(253 - shade), u8(255 - shade / 3))
 }
 
-fn draw_ground(edit frame: Frame, floe: Floe, spot: Spot) {
+fn draw_ground(edit frame: Frame, palette: Palette, floe: Floe, spot: Spot) {
   (color, top, bottom) = match floe.slab.ground(spot) {
     :water => match (spot.east * 2 + spot.south * 3).floor_mod(4) {
-      0 => (ripple, " ~~  ", "     ")
-      1 => (ripple, "     ", "  ~~ ")
-      2 => (ripple, "     ", "~    ")
-      else => (ripple, "   ~ ", "     ")
+      0 => (palette.ripple, " ~~  ", "     ")
+      1 => (palette.ripple, "     ", "  ~~ ")
+      2 => (palette.ripple, "     ", "~    ")
+      else => (palette.ripple, "   ~ ", "     ")
     }
-    :hummock => (shadow, " ▟▙▗ ", "▟███▙")
-    :ice if spot == center => (sunbeam, `-\|/-`, `-/|\-`)
-    :ice => (shadow, "     ", "  ·  ")
+    :hummock => (palette.shadow, " ▟▙▗ ", "▟███▙")
+    :ice if spot == center => (palette.sunbeam, `-\|/-`, `-/|\-`)
+    :ice => (palette.shadow, "     ", "  ·  ")
   }
 
-  style = Style { color, background: ground_color(floe, spot) }
+  style = Style { color, background: ground_color(palette, floe, spot) }
   put(edit frame, spot, 0, 0, top, style)
   put(edit frame, spot, 0, 1, bottom, style)
 }
 
-fn draw_trail(edit frame: Frame, floe: Floe, shift: Shift) {
+fn draw_trail(edit frame: Frame, palette: Palette, floe: Floe, shift: Shift) {
   match shift.cause {
     :slide(downhill) => {
-      style = Style { color: sea, background: ground_color(floe, shift.from), bold: true }
+      style = Style {
+        color: palette.sea,
+        background: ground_color(palette, floe, shift.from),
+        bold: true,
+      }
+
       put(edit frame, shift.from, 2, 1, words.arrow(downhill), style)
     }
-    :haul_out => put(edit frame, shift.from, 1, 1, "≈≈≈", Style { color: ivory, background: sea })
+    :haul_out => {
+      style = Style { color: palette.ivory, background: palette.sea }
+      put(edit frame, shift.from, 1, 1, "≈≈≈", style)
+    }
     :shove(_) => {}
   }
 }
 
-fn draw_walrus(edit frame: Frame, floe: Floe, walrus: Walrus) {
-  hide = if walrus.weight < mother_weight { light_hide } else { heavy_hide }
+fn draw_walrus(edit frame: Frame, palette: Palette, floe: Floe, walrus: Walrus) {
+  hide = if walrus.weight < mother_weight { palette.light_hide } else { palette.heavy_hide }
   face = match walrus.state {
     :asleep => "-m-"
     :swimming => ">m<"
     :awake => "OmO"
   }
 
-  draw_animal(edit frame, floe, walrus.spot, hide, face, "{walrus.weight}")
+  draw_animal(edit frame, palette, floe, walrus.spot, hide, face, "{walrus.weight}")
   if walrus.state is :awake {
-    style = Style { color: alarm, background: ground_color(floe, walrus.spot), bold: true }
+    style = Style {
+      color: palette.alarm,
+      background: ground_color(palette, floe, walrus.spot),
+      bold: true,
+    }
+
     put(edit frame, walrus.spot, 4, 0, "!", style)
   }
 }
 
 // `label` goes between the tusks.
-fn draw_animal(edit frame: Frame, floe: Floe, spot: Spot, hide: Color, face: Str, label: Str) {
-  outline = Style { color: hide, background: ground_color(floe, spot) }
-  features = Style { color: ivory, background: hide, bold: true }
+fn draw_animal(
+  edit frame: Frame,
+  palette: Palette,
+  floe: Floe,
+  spot: Spot,
+  hide: Color,
+  face: Str,
+  label: Str,
+) {
+  outline = Style { color: hide, background: ground_color(palette, floe, spot) }
+  features = Style { color: palette.ivory, background: hide, bold: true }
   put(edit frame, spot, 0, 0, "▗   ▖", outline)
   put(edit frame, spot, 1, 0, face, features)
-  draw_flanks(edit frame, floe, spot, "▟   ▙", outline)
+  draw_flanks(edit frame, palette, floe, spot, "▟   ▙", outline)
   put(edit frame, spot, 1, 1, "|{label}|", features)
 }
 
-fn draw_calf(edit frame: Frame, floe: Floe) {
-  outline = Style { color: family_hide, background: ground_color(floe, floe.calf) }
+fn draw_calf(edit frame: Frame, palette: Palette, floe: Floe) {
+  outline = Style { color: palette.family_hide, background: ground_color(palette, floe, floe.calf) }
   put(edit frame, floe.calf, 0, 0, " ▄▄▄ ", outline)
-  draw_flanks(edit frame, floe, floe.calf, "▗   ▖", outline)
-  put(edit frame, floe.calf, 1, 1, "°m°", Style { color: ivory, background: family_hide })
+  draw_flanks(edit frame, palette, floe, floe.calf, "▗   ▖", outline)
+  features = Style { color: palette.ivory, background: palette.family_hide }
+  put(edit frame, floe.calf, 1, 1, "°m°", features)
 }
 
 // A square of water can hold any number, but has room to draw only one. This counts the rest.
-fn draw_company(edit frame: Frame, floe: Floe, spot: Spot) {
+fn draw_company(edit frame: Frame, palette: Palette, floe: Floe, spot: Spot) {
   animals = floe.herd.count(walrus => walrus.spot == spot)
     + [floe.mother, floe.calf].count(place => place == spot)
   if animals > 1 {
     badge = "+{animals - 1}"
-    style = Style { color: ivory, background: alarm, bold: true }
+    style = Style { color: palette.ivory, background: palette.alarm, bold: true }
     put(edit frame, spot, square_columns - badge.size, 0, badge, style)
   }
 }
 
 // In the water, waves hide them.
-fn draw_flanks(edit frame: Frame, floe: Floe, spot: Spot, flanks: Str, outline: Style) {
+fn draw_flanks(
+  edit frame: Frame,
+  palette: Palette,
+  floe: Floe,
+  spot: Spot,
+  flanks: Str,
+  outline: Style,
+) {
   if floe.slab.is_ice(spot) {
     put(edit frame, spot, 0, 1, flanks, outline)
   } else {
-    put(edit frame, spot, 0, 1, "≈   ≈", Style { color: ivory, background: sea })
+    put(edit frame, spot, 0, 1, "≈   ≈", Style { color: palette.ivory, background: palette.sea })
   }
 }

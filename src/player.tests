@@ -2,6 +2,7 @@
 import extra/term_ui as ui
 import extra/tui { Frame }
 import ./app { App }
+import ./palette { full_color }
 import ./view
 
 pub type Player { pub readonly app: App, size: (Int, Int), session: ui.Session }
@@ -11,7 +12,9 @@ pub fn Player.new(size: (Int, Int) = (80, 24)) -> Player {
 }
 
 pub fn Player.frame(edit self) -> Frame {
-  @session.render((edit provider) => with ui.View = edit provider { view.show(edit @app, @size) })
+  @session.render((edit provider) => with ui.View = edit provider {
+    view.show(edit @app, @size, full_color)
+  })
 }
 
 pub fn Player.look(edit self) -> Text { @frame().text() }

@@ -6,6 +6,7 @@ import ./board
 import ./chart { Direction }
 import ./gauge
 import ./levels { levels }
+import ./palette { Palette }
 import ./replay { Replay }
 import ./rules_page
 import ./words
@@ -42,11 +43,11 @@ table keys_for(direction: Direction) -> [Key; 3] {
 
 // This runs again after every key or timer, so it changes the state only when one has come.
 // `window` is the terminal's size now, which may have changed since the last frame was laid out.
-pub fn show(edit app: App, window: (Int, Int)) {
+pub fn show(edit app: App, window: (Int, Int), palette: Palette) {
   // The game waits while it can't be seen.
   claim if window.0 < 80 or window.1 < 24 { app == old app }
 
-  ui.canvas((edit frame) => draw_centered(edit frame, app))
+  ui.canvas((edit frame) => draw_centered(edit frame, app, palette))
 
   // This listens in a small window too, or the first key after it's enlarged could be lost.
   key = pressed_key()
@@ -109,7 +110,7 @@ fn show_slides(edit app: App) {
 
 fn is_too_small(size: (Int, Int)) -> Bool { size.0 < columns or size.1 < rows }
 
-fn draw_centered(edit frame: Frame, app: App) {
+fn draw_centered(edit frame: Frame, app: App, palette: Palette) {
   if is_too_small((frame.columns, frame.rows)) {
     request = Run {
       text: "Please make the window at least {columns} by {rows}, or press q to quit.",
@@ -117,16 +118,21 @@ fn draw_centered(edit frame: Frame, app: App) {
 
     for row, line in tui.wrap([request], frame.columns) { frame.put_row(0, row, line) }
   } else {
-    page = if app.is_reading_rules { rules_page.draw((columns, rows)) } else { draw_game(app) }
+    page = if app.is_reading_rules {
+      rules_page.draw((columns, rows))
+    } else {
+      draw_game(app, palette)
+    }
+
     frame.put_frame((frame.columns - columns) / 2, (frame.rows - rows) / 2, page)
   }
 }
 
-fn draw_game(app: App) -> Frame {
+fn draw_game(app: App, palette: Palette) -> Frame {
   var frame = Frame.new((columns, rows))
   draw_title(edit frame, app)
   shifts = if app.replay is some(replay) { replay.shown } else { [] }
-  frame.put_frame(0, board_row, board.draw(app.shown_floe(), shifts))
+  frame.put_frame(0, board_row, board.draw(app.shown_floe(), shifts, palette))
   can_move = not app.is_won() and not app.is_sliding()
   frame.put_frame(columns - gauge.columns, board_row, gauge.draw(app.shown_floe(), can_move))
   if app.replay is some(replay) { draw_story(edit frame, replay) }
