@@ -1,12 +1,7 @@
 # Notes
 
 ## Open questions about the spec
-- Should progress be kept between runs? The spec doesn't ask for it, so nothing is saved, and
-  every floe is open from the start.
-- Does a dunked walrus doze off again? Here it stays awake for good. If it slept again, it would
-  haul out at the lowest edge of a steep floe and fall straight back in, without end.
-- Is the "coming tilt" the one that a move causes, or the one left after the slides? The gauge
-  gives both, for each of the four moves.
+None.
 
 ## Rules that must always hold
 1. Two walruses never occupy the same ice, and no walrus is ever lost.
@@ -41,7 +36,8 @@
 - Marks that fall on one place of the dial hide each other, with ● in front. The table has them all.
 - A swimmer waits in the water, from turn to turn, while no edge is free. It blocks nobody there.
 - Swimmers of equal weight haul out in the reading order of where they lay when the floe began.
-- In a shared square of water, the mother or her calf is the one who's drawn in front.
+- In a shared square of water, the mother or her calf is the one who's drawn in front. Those
+  behind are counted, and their weights aren't given.
 - Ice is an edge only if there's water directly north, south, east or west of it.
 - The mother can swim up to four squares from the center along each axis.
 - With 16 colors, nothing but a blank is drawn in the color of its own background. Hummocks and
