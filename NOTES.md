@@ -18,6 +18,12 @@ None.
 10. While the window is too small to show the game, nothing in the game changes.
 11. A capital does just what its small letter does.
 12. With 16 colors, the sea, the ice and the three hides can always be told apart.
+13. The game calls a position lost just when no series of moves, however long, wins from it. The
+    warning's number is the fewest undos to a position that isn't lost, and b does just those.
+14. Following the tips wins in exactly the number of moves given, and no way is shorter. Ties go
+    north, south, west, east.
+15. A helped try never earns `o` or `*`, and never costs the player one. A tip makes a try helped
+    until r, whatever is undone, and undoing a restart returns to the earlier try as it was.
 
 ## Other rules that a player would notice
 - A key that's pressed during a slide acts at once, as it would have after the slide.
@@ -30,8 +36,11 @@ None.
 - A key that's pressed in a window that's too small isn't kept for later. What counts is the
   window's size when the key is read.
 - A story that's too long for its two rows drops its first events, and begins with `…`.
-- The title row marks a solved floe with `o`, or `*` if it was solved in par. Undo doesn't take a
-  mark away.
+- The title row marks a floe that was solved without help with `o`, or `*` if that was in par. One
+  that was only solved with help has `+`. Undo doesn't take a mark away.
+- An undo with nothing to undo leaves a tip where it is. Undoing a restart takes it away.
+- Asking for a tip leaves a refusal on the screen, with the tip below it.
+- Where t or b does nothing, it doesn't skip the slides either.
 - The gauge says "all hold" when a tilt would be steep, but every sleeper is blocked.
 - Marks that fall on one place of the dial hide each other, with ● in front. The table has them all.
 - A swimmer waits in the water, from turn to turn, while no edge is free. It blocks nobody there.
