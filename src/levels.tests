@@ -1,5 +1,5 @@
 import ./chart { Direction, Spot, all_spots, center }
-import ./solver { solve }
+import ./plain_solver { solve }
 
 test "every floe can be solved, and its par is the fewest moves" {
   level = levels[each(0..levels.size)]

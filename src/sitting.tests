@@ -8,7 +8,7 @@ import ./game { Turn, is_solved, take_turn }
 import ./levels { levels }
 import ./onlooker { crop, expect_board_shows, expect_gauge_shows, style_at }
 import ./player { Player }
-import ./solver { solve }
+import ./plain_solver { solve }
 
 type Step = move(Direction) | restart
 

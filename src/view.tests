@@ -1,7 +1,7 @@
 import random
 import ./onlooker { crop }
 import ./player { Player }
-import ./solver { solve }
+import ./plain_solver { solve }
 
 const up = "\x1b[A"
 const down = "\x1b[B"
