@@ -40,6 +40,7 @@ None.
   that was only solved with help has `+`. Undo doesn't take a mark away.
 - An undo with nothing to undo leaves a tip where it is. Undoing a restart takes it away.
 - Asking for a tip leaves a refusal on the screen, with the tip below it.
+- The warning writes a large number as the title row does, with no commas.
 - Where t or b does nothing, it doesn't skip the slides either.
 - The gauge says "all hold" when a tilt would be steep, but every sleeper is blocked.
 - Marks that fall on one place of the dial hide each other, with ● in front. The table has them all.

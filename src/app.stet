@@ -140,6 +140,11 @@ pub fn App.undo(edit self) {
   _ = @games[@current].undo()
 }
 
+// Goes back to the last position that can be won.
+pub fn App.go_back(edit self) {
+  for _ in 0..@game().now.lost_moves { @undo() }
+}
+
 pub fn App.restart(edit self) {
   spec before = (old self).game()
   claim @game().now.floe == before.start and @game().now.moves == 0

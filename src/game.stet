@@ -2,6 +2,7 @@
 import ./chart { Direction, center }
 import ./floe { Floe, Shift, same_animals }
 import ./rulebook { scene }
+import ./solver { Solver }
 
 // All that one move does. The gauge looks at these, and the game plays them.
 pub type Turn {
@@ -37,12 +38,17 @@ pub fn is_solved(floe: Floe) -> Bool {
   floe.calf == center
 }
 
-pub data Position { floe: Floe, moves: Size }
+pub data Position {
+  floe: Floe,
+  moves: Size,
+  lost_moves: Size = 0,  // the fewest undos that reach a position that can be won
+}
 
 pub type Game {
   pub readonly start: Floe,
   pub readonly now: Position,
   pub readonly past: List<Position> = [],
+  solver: Solver = Solver(),
 }
   claim every method { @start == old @start }
 
@@ -64,7 +70,11 @@ pub fn Game.play(edit self, direction: Direction) -> Turn {
   }
 
   turn = take_turn(@now.floe, direction)
-  @go_to(Position { floe: turn.settled, moves: @now.moves + 1 })
+
+  // All that follows a lost position is lost, so that takes no search.
+  can_win = @now.lost_moves == 0 and @solver.can_win(turn.settled)
+  lost_moves = if can_win { 0 } else { @now.lost_moves + 1 }
+  @go_to(Position { floe: turn.settled, moves: @now.moves + 1, lost_moves })
   turn
 }
 

@@ -31,10 +31,17 @@ fn Sitting.moves(self) -> List<Direction> {
   moves
 }
 
-fn Sitting.floe(self) -> Floe {
+fn Sitting.floe(self, undos: Int = 0) -> Floe {
   var here = levels[@current].floe()
-  for direction in @moves() { here = take_turn(here, direction).settled }
+  moves = @moves()
+  for direction in moves[..moves.size - undos] { here = take_turn(here, direction).settled }
   here
+}
+
+fn Sitting.undos_needed(self) -> Int {
+  var undos = 0
+  while solve(@floe(undos)) is none { undos += 1 }
+  undos
 }
 
 fn Sitting.shift_count(self) -> Int { @turn?.shifts.size else 0 }
@@ -67,6 +74,7 @@ fn Sitting.press(edit self, key: Str) {
       _ = @steps[@current].pop()
       @visit(@current)
     }
+    "b" | "B" => for _ in 0..@undos_needed() { @press("u") }
     "r" | "R" => {
       if not @moves().is_empty() { @steps[@current].push(:restart) }
       @visit(@current)
@@ -127,8 +135,34 @@ fn expect_story_tells(story: Str, events: [Text]) {
 }
 
 fn Sitting.message(self) -> Text {
-  if is_solved(@floe()) and not @is_sliding() { return "Your calf is in the sun!" }
-  match @refusal else return levels[@current].hint {
+  if is_solved(@floe()) and not @is_sliding() { return @congratulations() }
+  var rows = List<Text>()
+  if @refusal is some(reason) { rows.push(excuse(reason)) }
+  undos = if @is_sliding() { 0 } else { @undos_needed() }
+  if undos > 0 {
+    rows.push("This floe can't be won from here. Press b to go back {in_moves(undos)}.")
+  }
+
+  if rows.is_empty() { levels[@current].hint } else { rows.join(" ") }
+}
+
+fn in_moves(count: Int) -> Text { count.with_noun("move", "moves") }
+
+fn Sitting.congratulations(self) -> Text {
+  next = if @marks.has("·") {
+    "Press Enter for the next floe."
+  } else {
+    "That's every floe. Time for a nap."
+  }
+
+  match @moves().size - levels[@current].par {
+    0 => "Your calf is in the sun! It can't be done in fewer moves. {next}"
+    spare => "Your calf is in the sun! It can be done in {in_moves(spare)} fewer. {next}"
+  }
+}
+
+fn excuse(reason: Refusal) -> Text {
+  match reason {
     :open_sea => "That way is open sea."
     :hummock => "That hummock is too steep to climb."
     :stays_on_ice => "You won't take your calf back into the water."
@@ -154,7 +188,7 @@ fn Sitting.expect_on_screen(self, edit player: Player) {
   expect_board_shows(crop(screen, 0, 1, 45, 18).join("\n"), @shown_floe(), shifts)
   expect_gauge_shows(crop(screen, 47, 1, 33, 18).join("\n"), @shown_floe(), can_move)
   expect_story_tells(words_of(crop(screen, 0, 19, 80, 2)), @story())
-  expect words_of(crop(screen, 0, 21, 80, 2)).starts_with(@message())
+  expect words_of(crop(screen, 0, 21, 80, 2)) == @message()
 }
 
 fn press(edit player: Player, edit sitting: Sitting, key: Str) {
@@ -172,7 +206,7 @@ fn watch_one_shift(edit player: Player, edit sitting: Sitting) {
 }
 
 const move_keys = ["w", "s", "a", "d", "k", "j", "h", "l", "\x1b[A", "\x1b[B", "\x1b[D", "\x1b[C"]
-const other_keys = ["u", "z", "\x7f", "\x08", "r", " ", " ", "n", "p", "\r", "x"]
+const other_keys = ["u", "z", "\x7f", "\x08", "r", " ", " ", "n", "p", "\r", "x", "b"]
 
 test "the screen follows a plain version of the sitting, whatever is pressed" (seed: u64) {
   set_time_limit(120s)

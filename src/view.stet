@@ -1,6 +1,6 @@
 // What the screen shows, and what each key does.
 import extra/term_ui as ui
-import extra/tui { Event, Frame, Key, Run, Style }
+import extra/tui { Color, Event, Frame, Key, Run, Style }
 import ./app { App }
 import ./board
 import ./chart { Direction }
@@ -90,6 +90,7 @@ fn handle_game_key(edit app: App, key: Key) {
 
   match key {
     :char('u') | :char('z') | :backspace => app.undo()
+    :char('b') => app.go_back()
     :char('r') => app.restart()
     :char(' ') => app.watch_again()
     :char('n') => app.change_floe(1)
@@ -136,7 +137,8 @@ fn draw_game(app: App, palette: Palette) -> Frame {
   can_move = not app.is_won() and not app.is_sliding()
   frame.put_frame(columns - gauge.columns, board_row, gauge.draw(app.shown_floe(), can_move))
   if app.replay is some(replay) { draw_story(edit frame, replay) }
-  for row, line in tui.wrap([message(app)], columns) { frame.put_row(0, message_row + row, line) }
+  lines = messages(app).flat_map(message => tui.wrap([message], columns))
+  for row, line in lines { frame.put_row(0, message_row + row, line) }
   frame.put_row(0, keys_row, key_help.flat_map(((key, action)) => key_runs(key, action)))
   frame
 }
@@ -171,15 +173,21 @@ fn draw_story(edit frame: Frame, replay: Replay) {
   }
 }
 
-fn message(app: App) -> Run {
-  if app.is_won() and not app.is_sliding() {
-    Run { text: congratulations(app), style: Style { color: :yellow, bold: true } }
-  } else if app.refusal is some(reason) {
-    Run { text: words.refusal(reason), style: Style { color: :red, bold: true } }
-  } else {
-    Run { text: app.level().hint }
+// Each begins a row.
+fn messages(app: App) -> List<Run> {
+  if app.is_won() and not app.is_sliding() { return [notice(congratulations(app), :yellow)] }
+
+  var notices = List<Run>()
+  if app.refusal is some(reason) { notices.push(notice(words.refusal(reason), :red)) }
+  if not app.is_sliding() {
+    lost_moves = app.game().now.lost_moves
+    if lost_moves > 0 { notices.push(notice(words.warning(lost_moves), :magenta)) }
   }
+
+  if notices.is_empty() { [Run { text: app.level().hint }] } else { notices }
 }
+
+fn notice(text: Str, color: Color) -> Run { Run { text, style: Style { color, bold: true } } }
 
 fn congratulations(app: App) -> Text {
   spare_moves = app.game().now.moves - app.level().par

@@ -345,3 +345,45 @@ test "no other Ctrl key acts as its letter" {
     expect player.app == before and not player.has_quit()
   }
 }
+
+// The two rows below the story.
+fn message_on(screen: Str) -> List<Text> { crop(screen, 0, 21, 80, 2).map(row => "{row.trim()}") }
+
+fn warning(moves: Str) -> Text {
+  "This floe can't be won from here. Press b to go back {moves}."
+}
+
+const to_floe_7 = "nnnnnn"
+
+test "the warning comes once the slides have ended" {
+  var player = Player()
+  _ = player.press("{to_floe_7}w")
+  screens = player.watch()
+  expect screens.size > 1 and screens.count(screen => screen.contains("can't be won")) == 1
+  expect message_on(screens[screens.size - 1]) == [warning("1 move"), ""]
+}
+
+test "the warning counts the moves back, however the position was reached" {
+  screen = screen_after("{to_floe_7}wad{each("", "np", "ru", "au")}")
+  expect message_on(screen) == [warning("3 moves"), ""]
+}
+
+test "a refusal is shown above the warning" {
+  expect message_on(screen_after("{to_floe_7}ws"))
+    == ["You won't take your calf back into the water.", warning("1 move")]
+}
+
+test "b goes back to the start, if the first move lost" {
+  screen = screen_after("{to_floe_7}wadnprub")
+  expect screen.contains("moves 0 ") and tilt_on(screen) == "E10 N8"
+  expect screen == screen_after(to_floe_7)
+}
+
+test "b goes back no farther than it has to" {
+  lost = "{to_floe_7}aawdd"
+  expect message_on(screen_after(lost)) == [warning("3 moves"), ""]
+  screen = screen_after("{lost}B")
+  expect screen.contains("moves 2 ") and not screen.contains("helped")
+  expect screen_after("{lost}Bb") == screen and screen_after("{lost}uuu") == screen
+  expect screen_after("{lost}Bbu").contains("moves 1 ")
+}

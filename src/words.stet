@@ -36,6 +36,15 @@ pub fn refusal(reason: Refusal) -> Text {
   }
 }
 
+pub fn warning(lost_moves: Size) -> Text {
+  "This floe can't be won from here. Press b to go back {move_count(lost_moves)}."
+}
+
+// Like the title's count, this has no commas.
+fn move_count(moves: Size) -> Text {
+  if moves == 1 { "1 move" } else { "{moves} moves" }
+}
+
 pub fn event(shift: Shift, floe: Floe) -> Text {
   weight = floe.herd[shift.who].weight
   splash = if floe.slab.is_ice(shift.to) { "" } else { ", splash!" }
