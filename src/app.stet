@@ -5,6 +5,7 @@ import ./game { Game, is_solved, take_turn }
 import ./levels { Level, levels }
 import ./replay { Replay }
 import ./rulebook { scene }
+import ./solver { Tip, find_tip }
 
 pub type LevelIndex = Int where 0 <= it < levels.size
 
@@ -14,6 +15,7 @@ pub type App {
   pub readonly best: List<Size?>,  // the fewest moves in which each level has been solved
   pub readonly refusal: Refusal? = none,
   pub readonly replay: Replay? = none,  // of the latest move
+  pub readonly tip: Tip? = none,
   pub is_reading_rules: Bool = false,
 } where games.size == levels.size and best.size == levels.size
   // A replay is never left over from another position.
@@ -121,7 +123,7 @@ pub fn App.move(edit self, direction: Direction) {
     return
   }
 
-  (@refusal, @replay) = (none, Replay(turn))
+  (@refusal, @replay, @tip) = (none, Replay(turn), none)
   if @is_won() {
     moves = @game().now.moves
     @best[@current] = min(@best[@current] else moves, moves)
@@ -137,7 +139,7 @@ pub fn App.undo(edit self) {
   }
 
   @forget_last_move()
-  _ = @games[@current].undo()
+  if @games[@current].undo() { @tip = none }
 }
 
 // Goes back to the last position that can be won.
@@ -155,7 +157,14 @@ pub fn App.restart(edit self) {
   }
 
   @forget_last_move()
+  @tip = none
   @games[@current].restart()
+}
+
+pub fn App.give_tip(edit self) {
+  if @tip is not none or @is_won() or @game().now.lost_moves > 0 { return }
+  if edit @replay is some(replay) { replay.finish() }
+  @tip = find_tip(@game().now.floe)
 }
 
 // The last floe is followed by the first.
@@ -163,6 +172,7 @@ pub fn App.change_floe(edit self, step: Int) {
   claim @current == (old @current + step).floor_mod(levels.size)
 
   @forget_last_move()
+  @tip = none
   @current = (@current + step).floor_mod(levels.size)
 }
 

@@ -22,7 +22,7 @@ const table_row = middle_row + down.whole + 1
 const faint = Style { dim: true }
 
 // `floe` is the one that's on the screen. Moves are shown only if the player can make one from it.
-pub fn draw(floe: Floe, shows_moves: Bool) -> Frame {
+pub fn draw(floe: Floe, shows_moves: Bool, advised: Direction? = none) -> Frame {
   var frame = Frame.new((columns, rows))
   frame.put(0, 0, "Tilt", Style { bold: true })
   limit = "sleepers slide at {floe.grip}"
@@ -32,7 +32,9 @@ pub fn draw(floe: Floe, shows_moves: Bool) -> Frame {
   frame.put(0, table_row, "  tilt        then      ends at", faint)
   frame.put(0, table_row + 1, "● {words.reading(floe.tilt())}", Style { bold: true })
   if shows_moves {
-    for direction in Direction.all { draw_move(edit frame, floe, direction) }
+    for direction in Direction.all {
+      draw_move(edit frame, floe, direction, is_advised: advised == direction)
+    }
   }
 
   draw_mark(edit frame, floe, "●", Style { bold: true })
@@ -52,9 +54,11 @@ fn draw_box(edit frame: Frame) {
   frame.put(left, middle_row + down.inside + 1, "╰{line}S{line}╯", faint)
 }
 
+pub fn move_row(direction: Direction) -> Int { table_row + 2 + Int(direction) }
+
 // The forecast is the very turn that the key would play.
-fn draw_move(edit frame: Frame, floe: Floe, direction: Direction) {
-  row = table_row + 2 + Int(direction)
+fn draw_move(edit frame: Frame, floe: Floe, direction: Direction, is_advised: Bool) {
+  row = move_row(direction)
   arrow = words.arrow(direction)
   turn = take_turn(floe, direction) catch reason {
     frame.put(0, row, "{arrow} {words.short_refusal(reason)}", faint)
@@ -64,8 +68,10 @@ fn draw_move(edit frame: Frame, floe: Floe, direction: Direction) {
   (outcome, color) = describe(turn)
   ending = if turn.shifts.is_empty() { "" } else { words.reading(turn.settled.tilt()) }
   text = "{arrow} {words.reading(turn.moved.tilt())}   {outcome}"
-  frame.put(0, row, text, Style { color })
-  frame.put(columns - ending.size, row, ending, Style { color })
+  style = Style { color, reverse: is_advised }
+  if is_advised { frame.put(0, row, " ".repeat(columns), style) }
+  frame.put(0, row, text, style)
+  frame.put(columns - ending.size, row, ending, style)
   draw_mark(edit frame, turn.moved, arrow, Style { color, bold: true })
 }
 

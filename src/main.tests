@@ -3,7 +3,7 @@ import sockets { FakeSignals }
 import system { FakeEnv, FakeLog, FakeStdin, FakeStdout }
 import unix { FakeTerminal }
 import extra/tui { Color }
-import ./onlooker { crop, expect_16_colors_are_clear, style_at }
+import ./onlooker { crop, expect_16_colors_are_clear, marked_moves, style_at }
 
 with Env = FakeEnv.new(),
   Log = FakeLog.new(),
@@ -212,4 +212,12 @@ test "with NO_COLOR, there's none" {
   for row in frame_after(to_floe_9).runs() {
     expect row.all(run => run.style.color == :usual and run.style.background == :usual)
   }
+}
+
+test "with NO_COLOR, a tip's row is still marked" {
+  run_as_written()
+  (Env.vars["TERM"], Env.vars["NO_COLOR"]) = ("xterm", "1")
+  screen = frame_after(["t"])
+  expect marked_moves(screen.text()) == "→"
+  expect style_at(screen, 47, 18).reverse and not style_at(screen, 47, 17).reverse
 }

@@ -226,6 +226,11 @@ pub fn expect_gauge_shows(gauge: Str, floe: Floe, shows_moves: Bool) {
   }
 }
 
+// Returns the arrows of the gauge's rows that are pointed at, on a whole screen.
+pub fn marked_moves(screen: Str) -> Text {
+  crop(screen, 46, 15, 2, 4).filter(row => row.starts_with(">")).join("").replace(">", "")
+}
+
 fn expect_forecast(gauge: Str, floe: Floe, direction: Direction, row: Size) {
   arrow = arrow_for(direction)
   line = crop(gauge, 0, row, 33, 1)[0]

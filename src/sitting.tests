@@ -6,7 +6,7 @@ import ./chart { Direction }
 import ./floe { Floe, Refusal, Shift }
 import ./game { Turn, is_solved, take_turn }
 import ./levels { levels }
-import ./onlooker { crop, expect_board_shows, expect_gauge_shows, style_at }
+import ./onlooker { crop, expect_board_shows, expect_gauge_shows, marked_moves, style_at }
 import ./player { Player }
 import ./plain_solver { solve }
 
@@ -19,6 +19,7 @@ type Sitting {
   refusal: Refusal? = none,
   turn: Turn? = none,
   shifts_shown: Int = 0,
+  advised_route: List<Direction> = [],
 }
 
 // The moves since the floe was last started.
@@ -55,14 +56,16 @@ fn Sitting.move(edit self, direction: Direction) {
     return
   }
 
-  (@turn, @refusal, @shifts_shown) = (turn, none, 0)
+  (@turn, @refusal, @shifts_shown, @advised_route) = (turn, none, 0, [])
   @steps[@current].push(:move(direction))
   if is_solved(@floe()) and @marks[@current] != "*" {
     @marks[@current] = if @moves().size == levels[@current].par { "*" } else { "o" }
   }
 }
 
-fn Sitting.visit(edit self, index: Int) { (@current, @turn, @refusal) = (index % 12, none, none) }
+fn Sitting.visit(edit self, index: Int) {
+  (@current, @turn, @refusal, @advised_route) = (index % 12, none, none, [])
+}
 
 fn Sitting.press(edit self, key: Str) {
   match key {
@@ -78,6 +81,9 @@ fn Sitting.press(edit self, key: Str) {
     "r" | "R" => {
       if not @moves().is_empty() { @steps[@current].push(:restart) }
       @visit(@current)
+    }
+    "t" | "T" => if solve(@floe()) is some(route) and not route.is_empty() {
+      (@advised_route, @shifts_shown) = (route, @shift_count())
     }
     " " => @shifts_shown = 0
     "n" | "N" => @visit(@current + 1)
@@ -134,6 +140,10 @@ fn expect_story_tells(story: Str, events: [Text]) {
   expect tui.wrap([tui.Run { text: longer }], 80).size > 2
 }
 
+fn Sitting.advised(self) -> Direction? {
+  if @is_sliding() { none } else { @advised_route.first() }
+}
+
 fn Sitting.message(self) -> Text {
   if is_solved(@floe()) and not @is_sliding() { return @congratulations() }
   var rows = List<Text>()
@@ -141,6 +151,10 @@ fn Sitting.message(self) -> Text {
   undos = if @is_sliding() { 0 } else { @undos_needed() }
   if undos > 0 {
     rows.push("This floe can't be won from here. Press b to go back {in_moves(undos)}.")
+  }
+
+  if @advised() is some(way) {
+    rows.push("Tip: go {way.name}. {in_moves(@advised_route.size)} to the sun.")
   }
 
   if rows.is_empty() { levels[@current].hint } else { rows.join(" ") }
@@ -187,6 +201,12 @@ fn Sitting.expect_on_screen(self, edit player: Player) {
   shifts = if @turn is some(turn) { turn.shifts[..@shifts_shown] } else { [] }
   expect_board_shows(crop(screen, 0, 1, 45, 18).join("\n"), @shown_floe(), shifts)
   expect_gauge_shows(crop(screen, 47, 1, 33, 18).join("\n"), @shown_floe(), can_move)
+  expect marked_moves(screen) == (@advised().map(way => ["↑", "↓", "←", "→"][Int(way)]) else "")
+  runs = frame.runs()
+  for row, way in Direction.all {
+    expect runs[15 + row].any(run => run.style.reverse) == (@advised() == way)
+  }
+
   expect_story_tells(words_of(crop(screen, 0, 19, 80, 2)), @story())
   expect words_of(crop(screen, 0, 21, 80, 2)) == @message()
 }
@@ -206,7 +226,7 @@ fn watch_one_shift(edit player: Player, edit sitting: Sitting) {
 }
 
 const move_keys = ["w", "s", "a", "d", "k", "j", "h", "l", "\x1b[A", "\x1b[B", "\x1b[D", "\x1b[C"]
-const other_keys = ["u", "z", "\x7f", "\x08", "r", " ", " ", "n", "p", "\r", "x", "b"]
+const other_keys = ["u", "z", "\x7f", "\x08", "r", " ", " ", "n", "p", "\r", "x", "b", "t", "t"]
 
 test "the screen follows a plain version of the sitting, whatever is pressed" (seed: u64) {
   set_time_limit(120s)

@@ -28,8 +28,9 @@ const key_help = [
   ("arrows", "move"),
   ("u", "undo"),
   ("r", "restart"),
+  ("t", "tip"),
   ("space", "replay"),
-  ("n/p", "other floes"),
+  ("n/p", "floes"),
   ("?", "rules"),
   ("q", "quit"),
 ]
@@ -91,6 +92,7 @@ fn handle_game_key(edit app: App, key: Key) {
   match key {
     :char('u') | :char('z') | :backspace => app.undo()
     :char('b') => app.go_back()
+    :char('t') => app.give_tip()
     :char('r') => app.restart()
     :char(' ') => app.watch_again()
     :char('n') => app.change_floe(1)
@@ -134,8 +136,7 @@ fn draw_game(app: App, palette: Palette) -> Frame {
   draw_title(edit frame, app)
   shifts = if app.replay is some(replay) { replay.shown } else { [] }
   frame.put_frame(0, board_row, board.draw(app.shown_floe(), shifts, palette))
-  can_move = not app.is_won() and not app.is_sliding()
-  frame.put_frame(columns - gauge.columns, board_row, gauge.draw(app.shown_floe(), can_move))
+  draw_gauge(edit frame, app)
   if app.replay is some(replay) { draw_story(edit frame, replay) }
   lines = messages(app).flat_map(message => tui.wrap([message], columns))
   for row, line in lines { frame.put_row(0, message_row + row, line) }
@@ -157,6 +158,17 @@ fn draw_title(edit frame: Frame, app: App) {
     }
 
     frame.put(board.columns - levels.size + index, 0, mark, style)
+  }
+}
+
+fn draw_gauge(edit frame: Frame, app: App) {
+  left = columns - gauge.columns
+  can_move = not app.is_won() and not app.is_sliding()
+  frame.put_frame(left, board_row, gauge.draw(app.shown_floe(), can_move, app.tip?.way))
+
+  // A forecast can fill its row, so the pointer goes beside the gauge.
+  if can_move and app.tip is some(tip) {
+    frame.put(left - 1, board_row + gauge.move_row(tip.way), ">", Style { bold: true })
   }
 }
 
@@ -182,6 +194,7 @@ fn messages(app: App) -> List<Run> {
   if not app.is_sliding() {
     lost_moves = app.game().now.lost_moves
     if lost_moves > 0 { notices.push(notice(words.warning(lost_moves), :magenta)) }
+    if app.tip is some(tip) { notices.push(notice(words.advice(tip), :green)) }
   }
 
   if notices.is_empty() { [Run { text: app.level().hint }] } else { notices }

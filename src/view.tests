@@ -1,5 +1,5 @@
 import random
-import ./onlooker { crop }
+import ./onlooker { crop, marked_moves }
 import ./player { Player }
 import ./plain_solver { solve }
 
@@ -386,4 +386,94 @@ test "b goes back no farther than it has to" {
   expect screen.contains("moves 2 ") and not screen.contains("helped")
   expect screen_after("{lost}Bb") == screen and screen_after("{lost}uuu") == screen
   expect screen_after("{lost}Bbu").contains("moves 1 ")
+}
+
+test "the row of keys names t, and is whole" {
+  expect screen_after("").lines()[23].trim()
+    == "arrows move  u undo  r restart  t tip  space replay  n/p floes  ? rules  q quit"
+}
+
+test "t gives a tip and marks its row, until a move is made" {
+  screen = screen_after("t")
+  expect message_on(screen) == ["Tip: go east. 5 moves to the sun.", ""]
+  expect marked_moves(screen) == "→" and screen.contains("moves 0 ")
+  expect screen_after("td").contains("Lead your calf") and marked_moves(screen_after("td")) == ""
+}
+
+test "a refusal is shown above the tip, whichever came first" {
+  tip = "Tip: go south. 1 move to the sun."
+  expect message_on(screen_after("tdddwT")) == [tip, ""]
+  screen = screen_after(each("tdddwTw", "tdddwwT"))
+  expect message_on(screen) == ["That walrus weighs 6, and you only weigh 5.", tip]
+  expect marked_moves(screen) == "↓"
+}
+
+test "of equally short ways, a tip takes the first of north, south, west and east" {
+  expect screen_after("nt").contains("Tip: go south. 10 moves to the sun.")
+  expect screen_after("nnt").contains("Tip: go north. 7 moves to the sun.")
+}
+
+test "a tip skips the slides, and hides while they're shown again" {
+  var player = Player()
+  expect tilt_on(player.press("nntwas")) != "E23 S6"
+  screen = player.press("t")
+  expect tilt_on(screen) == "E23 S6" and screen.contains("Tip: go west. 4 moves to the sun.")
+  replaying = player.press(" ")
+  expect not replaying.contains("Tip:") and marked_moves(replaying) == ""
+  expect player.watch().last() == screen
+}
+
+test "a tip outlasts the rules, a small window and keys that do nothing" {
+  var player = Player()
+  screen = player.press("t")
+  expect player.press(each("??", "u", "b", "t", "\r")) == screen
+  _ = player.resize((60, 20))
+  expect player.resize((80, 24)) == screen
+}
+
+test "a tip goes at an undo, a restart or a change of floe" {
+  screen = screen_after(each("dtu", "drtu", "tr", "dtr", "tn", "tnp"))
+  expect not screen.contains("Tip:") and marked_moves(screen) == ""
+}
+
+test "t changes nothing on a lost or solved floe, and nor does b on one that can be won" {
+  (keys, key) = each(("{to_floe_7}w", "t"), ("{to_floe_7}wad", "t"), ("dddws", "t"), ("nnwas", "b"))
+  var player = Player()
+  _ = player.press(keys)
+  before = copy player.app
+  expect not player.press(key).contains("helped") and player.app == before
+}
+
+// Each tip has to promise one move fewer than the last. Returns the screen at the end.
+fn follow_tips(edit player: Player, moves: Int) -> Text {
+  for left in reverse 1..=moves {
+    screen = player.press("t")
+    way = ["↑", "↓", "←", "→"].find(marked_moves(screen)) else panic("no move is marked")
+    name = ["north", "south", "west", "east"][way]
+    expect screen.contains("Tip: go {name}. {left.with_noun("move")} to the sun.")
+    _ = player.press(["w", "s", "a", "d"][way])
+  }
+
+  player.watch().last() else panic("there is always a screen")
+}
+
+test "answers are exact even when a win is far away" {
+  set_time_limit(120s)
+  var player = Player()
+  _ = player.press("paaaaswdaswsasdsdddwwadddaaadassaswdasss")
+  _ = player.watch()
+  far = player.look()
+  expect far.contains("moves 39 ")
+    and tilt_on(far) == "E57 S31"
+    and not far.contains("can't be won")
+  expect player.press("t").contains("Tip: go north. 59 moves to the sun.")
+  won = follow_tips(edit player, 59)
+  expect won.contains("Your calf is in the sun") and won.contains("moves 98 ")
+
+  _ = player.press("raaaaswdaswsasdsdddwwadddaaadassaswawswswsdssadsdaddddwsaaaddaadswswaawws")
+  _ = player.watch()
+  expect player.look().contains("moves 72 ") and player.look().contains(warning("9 moves"))
+  back = player.press("b")
+  expect back.contains("moves 63 ") and tilt_on(back) == "E68 S32"
+  expect player.press("t").contains("Tip: go west. 61 moves to the sun.")
 }

@@ -1,6 +1,7 @@
 // How the game's events are put to the player.
 import ./chart { Direction }
 import ./floe { Floe, Refusal, Shift, mother_weight }
+import ./solver { Tip }
 import ./tilt { Tilt }
 
 pub table arrow(direction: Direction) -> Str {
@@ -38,6 +39,10 @@ pub fn refusal(reason: Refusal) -> Text {
 
 pub fn warning(lost_moves: Size) -> Text {
   "This floe can't be won from here. Press b to go back {move_count(lost_moves)}."
+}
+
+pub fn advice(tip: Tip) -> Text {
+  "Tip: go {tip.way.name}. {move_count(tip.moves)} to the sun."
 }
 
 // Like the title's count, this has no commas.
