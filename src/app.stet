@@ -1,7 +1,7 @@
 // The state of a sitting, and what the player can do to it. It knows nothing about the screen.
 import ./chart { Direction }
 import ./floe { Floe, Refusal }
-import ./game { Game, is_solved, take_turn }
+import ./game { Game, is_solved, take_turn, undone }
 import ./levels { Level, levels }
 import ./replay { Replay }
 import ./rulebook { scene }
@@ -12,25 +12,36 @@ pub type LevelIndex = Int where 0 <= it < levels.size
 pub type App {
   games: List<Game>,  // one for each level, so that leaving a floe loses nothing
   pub readonly current: LevelIndex = 0,
-  pub readonly best: List<Size?>,  // the fewest moves in which each level has been solved
+  pub readonly solved: List<Bool>,  // whether each level has been won, with help or without
+  pub readonly best: List<Size?>,   // the fewest moves in which each has been won without help
   pub readonly refusal: Refusal? = none,
   pub readonly replay: Replay? = none,  // of the latest move
   pub readonly tip: Tip? = none,
   pub is_reading_rules: Bool = false,
-} where games.size == levels.size and best.size == levels.size
+} where games.size == levels.size and solved.size == levels.size and best.size == levels.size
   // A replay is never left over from another position.
   claim if @replay is some(replay) { replay.turn.settled == @games[@current].now.floe }
 
   // Play on one floe leaves the others as they were.
   claim every method {
     every i in 0..levels.size {
-      i == old @current or (@games[i] == (old @games)[i] and @best[i] == (old @best)[i])
+      i == old @current
+        or (@games[i] == (old @games)[i]
+          and @best[i] == (old @best)[i]
+          and @solved[i] == (old @solved)[i])
     }
   }
 
-  claim every method except [move, undo, restart] { @games == old @games }
+  claim every method except [move, undo, go_back, restart, give_tip] { @games == old @games }
   claim every method except [change_floe, go_on] { @current == old @current }
-  claim every method except [move] { @best == old @best }
+  claim every method except [move] { @best == old @best and @solved == old @solved }
+
+  // A solved floe stays solved.
+  claim every method {
+    every i, was_solved in old @solved {
+      if was_solved { @solved[i] }
+    }
+  }
 
   // A best score is never lost or made worse.
   claim every method {
@@ -45,8 +56,13 @@ pub fn App.new() -> App {
   }
 
   claim every score in result.best { score is none }
+  claim not result.solved.has(true)
 
-  App { games: levels.map(level => Game(level.floe())), best: List.filled(levels.size, none) }
+  App {
+    games: levels.map(level => Game(level.floe())),
+    solved: List.filled(levels.size, false),
+    best: List.filled(levels.size, none),
+  }
 }
 
 pub fn App.level(self) -> read Level { levels[@current] }
@@ -109,8 +125,11 @@ pub fn App.move(edit self, direction: Direction) {
       and replay.shown.is_empty()
   }
 
-  // Only a win sets a score.
-  claim if is_played and is_solved(@game().now.floe) {
+  // Any win solves the floe, but only one without help sets a score.
+  spec is_win = is_played and is_solved(take_turn(before.now.floe, direction).settled)
+  claim @solved[@current] == (old @solved[@current] or is_win)
+  claim @game().now.is_helped == before.now.is_helped
+  claim if is_win and not before.now.is_helped {
     @best[@current] == min(old @best[@current] else @game().now.moves, @game().now.moves)
   } else {
     @best == old @best
@@ -124,7 +143,9 @@ pub fn App.move(edit self, direction: Direction) {
   }
 
   (@refusal, @replay, @tip) = (none, Replay(turn), none)
-  if @is_won() {
+  if not @is_won() { return }
+  @solved[@current] = true
+  if not @game().now.is_helped {
     moves = @game().now.moves
     @best[@current] = min(@best[@current] else moves, moves)
   }
@@ -132,10 +153,10 @@ pub fn App.move(edit self, direction: Direction) {
 
 pub fn App.undo(edit self) {
   spec before = (old self).game()
-  claim if before.past.is_empty() {
-    @game() == before
+  claim if before.past.last() is some(last) {
+    @game().past + [last] == before.past and @game().now == undone(before.now, last)
   } else {
-    @game().past + [@game().now] == before.past
+    @game() == before
   }
 
   @forget_last_move()
@@ -150,11 +171,8 @@ pub fn App.go_back(edit self) {
 pub fn App.restart(edit self) {
   spec before = (old self).game()
   claim @game().now.floe == before.start and @game().now.moves == 0
-  claim if before.now.moves > 0 {
-    @game().past == before.past + [before.now]
-  } else {
-    @game() == before
-  }
+  claim @game().past == if before.now.moves > 0 { before.past + [before.now] } else { before.past }
+  claim not @game().now.is_helped
 
   @forget_last_move()
   @tip = none
@@ -164,6 +182,7 @@ pub fn App.restart(edit self) {
 pub fn App.give_tip(edit self) {
   if @tip is not none or @is_won() or @game().now.lost_moves > 0 { return }
   if edit @replay is some(replay) { replay.finish() }
+  @games[@current].accept_help()
   @tip = find_tip(@game().now.floe)
 }
 
@@ -176,20 +195,20 @@ pub fn App.change_floe(edit self, step: Int) {
   @current = (@current + step).floor_mod(levels.size)
 }
 
-pub fn App.is_all_solved(self) -> Bool { @best.all(moves => moves is not none) }
+pub fn App.is_all_solved(self) -> Bool { not @solved.has(false) }
 
 // After a win, goes on to the next floe that hasn't been solved, if there is one.
 pub fn App.go_on(edit self) {
   claim terminates
-  claim if is_solved((old self).game().now.floe) and @best.has(none) {
-    @best[@current] is none
+  claim if is_solved((old self).game().now.floe) and @solved.has(false) {
+    not @solved[@current]
   } else {
     self == old self
   }
 
   if not @is_won() or @is_all_solved() { return }
-  spec unsolved = @best.find(none) else 0
-  while @best[@current] is not none {
+  spec unsolved = @solved.find(false) else 0
+  while @solved[@current] {
     decreases (unsolved - @current).floor_mod(levels.size)
 
     @change_floe(1)

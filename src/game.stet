@@ -41,7 +41,13 @@ pub fn is_solved(floe: Floe) -> Bool {
 pub data Position {
   floe: Floe,
   moves: Size,
-  lost_moves: Size = 0,  // the fewest undos that reach a position that can be won
+  lost_moves: Size = 0,     // the fewest undos that reach a position that can be won
+  is_helped: Bool = false,  // whether the try has had a tip
+}
+
+// Undoing a move keeps the try's help. Undoing a restart returns to the earlier try as it was.
+pub spec fn undone(now: Position, last: Position) -> Position {
+  if now.moves == 0 { last } else { Position { ..last, is_helped: now.is_helped } }
 }
 
 pub type Game {
@@ -65,6 +71,7 @@ pub fn Game.play(edit self, direction: Direction) -> Turn {
     @past == old @past + [old @now] and @now.moves == old @now.moves + 1
   }
 
+  claim @now.is_helped == old @now.is_helped
   claim if succeeds {
     result == take_turn(old @now.floe, direction) and @now.floe == result.settled
   }
@@ -74,16 +81,25 @@ pub fn Game.play(edit self, direction: Direction) -> Turn {
   // All that follows a lost position is lost, so that takes no search.
   can_win = @now.lost_moves == 0 and @solver.can_win(turn.settled)
   lost_moves = if can_win { 0 } else { @now.lost_moves + 1 }
-  @go_to(Position { floe: turn.settled, moves: @now.moves + 1, lost_moves })
+  @go_to(Position {
+    floe: turn.settled,
+    moves: @now.moves + 1,
+    lost_moves,
+    is_helped: @now.is_helped,
+  })
+
   turn
 }
 
+pub fn Game.accept_help(edit self) { @now.is_helped = true }
+
 // Starting again can be undone, like a move.
 pub fn Game.restart(edit self) {
-  claim @now.floe == old @start and @now.moves == 0
-  claim if old @now.moves > 0 { @past == old @past + [old @now] } else { self == old self }
+  claim @now.floe == old @start and @now.moves == 0 and not @now.is_helped
+  claim @past == if old @now.moves > 0 { old @past + [old @now] } else { old @past }
 
-  if @now.moves > 0 { @go_to(Position { floe: @start, moves: 0 }) }
+  first = Position { floe: @start, moves: 0 }
+  if @now.moves > 0 { @go_to(first) } else { @now = first }
 }
 
 fn Game.go_to(edit self, take next: Position) {
@@ -95,8 +111,14 @@ fn Game.go_to(edit self, take next: Position) {
 // Returns false if there's nothing to undo.
 pub fn Game.undo(edit self) -> Bool {
   claim result == not (old @past).is_empty()
-  claim if result { @past + [@now] == old @past } else { self == old self }
+  claim if (old @past).last() is some(last) {
+    @past + [last] == old @past and @now == undone(old @now, last)
+  } else {
+    self == old self
+  }
 
-  @now = @past.pop() else return false
+  var last = @past.pop() else return false
+  if @now.moves > 0 { last.is_helped = @now.is_helped }
+  @now = last
   true
 }

@@ -16,6 +16,7 @@ type Sitting {
   current: Int = 0,
   steps: List<List<Step>> = List.filled(12, []),
   marks: List<Text> = List.filled(12, "·"),
+  helped_tries: Set<(Int, Int)> = Set(),
   refusal: Refusal? = none,
   turn: Turn? = none,
   shifts_shown: Int = 0,
@@ -45,6 +46,13 @@ fn Sitting.undos_needed(self) -> Int {
   undos
 }
 
+// A try is known by its floe, and by the number of restarts that led to it.
+fn Sitting.this_try(self) -> (Int, Int) {
+  (@current, @steps[@current].count(step => step is :restart))
+}
+
+fn Sitting.is_helped(self) -> Bool { @helped_tries.has(@this_try()) }
+
 fn Sitting.shift_count(self) -> Int { @turn?.shifts.size else 0 }
 fn Sitting.is_sliding(self) -> Bool { @shifts_shown < @shift_count() }
 
@@ -58,7 +66,10 @@ fn Sitting.move(edit self, direction: Direction) {
 
   (@turn, @refusal, @shifts_shown, @advised_route) = (turn, none, 0, [])
   @steps[@current].push(:move(direction))
-  if is_solved(@floe()) and @marks[@current] != "*" {
+  if not is_solved(@floe()) { return }
+  if @is_helped() {
+    if @marks[@current] == "·" { @marks[@current] = "+" }
+  } else if @marks[@current] != "*" {
     @marks[@current] = if @moves().size == levels[@current].par { "*" } else { "o" }
   }
 }
@@ -80,10 +91,12 @@ fn Sitting.press(edit self, key: Str) {
     "b" | "B" => for _ in 0..@undos_needed() { @press("u") }
     "r" | "R" => {
       if not @moves().is_empty() { @steps[@current].push(:restart) }
+      @helped_tries.swap_remove(@this_try())
       @visit(@current)
     }
     "t" | "T" => if solve(@floe()) is some(route) and not route.is_empty() {
       (@advised_route, @shifts_shown) = (route, @shift_count())
+      @helped_tries.add(@this_try())
     }
     " " => @shifts_shown = 0
     "n" | "N" => @visit(@current + 1)
@@ -169,6 +182,10 @@ fn Sitting.congratulations(self) -> Text {
     "That's every floe. Time for a nap."
   }
 
+  if @is_helped() {
+    return "Your calf is in the sun, with help! Press r to try it alone. {next}"
+  }
+
   match @moves().size - levels[@current].par {
     0 => "Your calf is in the sun! It can't be done in fewer moves. {next}"
     spare => "Your calf is in the sun! It can be done in {in_moves(spare)} fewer. {next}"
@@ -191,8 +208,9 @@ fn Sitting.expect_on_screen(self, edit player: Player) {
   frame = player.frame()
   screen = frame.text()
   level = levels[@current]
+  score = "{if @is_helped() { "helped " } else { "" }}moves {@moves().size} par {level.par}"
   expect words_of(crop(screen, 0, 0, 80, 1))
-    == "{@current + 1}. {level.name} {@marks.join("")} moves {@moves().size} par {level.par}"
+    == "{@current + 1}. {level.name} {@marks.join("")} {score}"
   for index in 0..12 {
     expect style_at(frame, 33 + index, 0).reverse == (index == @current)
   }
@@ -275,4 +293,18 @@ test "Enter passes over solved floes" {
   win(edit player, edit sitting)
   press(edit player, edit sitting, "\r")
   expect player.look().starts_with("3. ") and player.look().contains("o*··········")
+}
+
+test "the marks are right however tips, undos and restarts are mixed with wins" (seed: u64) {
+  set_time_limit(120s)
+  var rng = random.new(seed), player = Player(), sitting = Sitting {}
+  bursts = ["t", "u", "uuuuu", "r", "r", "ru", "ws", "np"]
+  for _ in 0..12 {
+    if rng.below(3) == 0 {
+      press(edit player, edit sitting, "b")
+      win(edit player, edit sitting)
+    } else {
+      for key in bursts[rng.below(bursts.size)].chars { press(edit player, edit sitting, "{key}") }
+    }
+  }
 }

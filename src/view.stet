@@ -146,16 +146,18 @@ fn draw_game(app: App, palette: Palette) -> Frame {
 
 fn draw_title(edit frame: Frame, app: App) {
   frame.put(0, 0, "{app.current + 1}. {app.level().name}", Style { bold: true })
-  score = "moves {app.game().now.moves}  par {app.level().par}"
+  help = if app.game().now.is_helped { "helped  " } else { "" }
+  score = "{help}moves {app.game().now.moves}  par {app.level().par}"
   frame.put(columns - score.size, 0, score, Style {})
 
   // A mark for each floe, ending where the board does.
-  for index, best in app.best {
-    mark = if best is none { "·" } else if best == levels[index].par { "*" } else { "o" }
-    style = Style {
-      color: if best is none { :usual } else { :yellow },
-      reverse: index == app.current,
+  for index, is_solved in app.solved {
+    mark = match app.best[index] {
+      some(moves) => if moves == levels[index].par { "*" } else { "o" }
+      none => if is_solved { "+" } else { "·" }
     }
+
+    style = Style { color: if is_solved { :yellow } else { :usual }, reverse: index == app.current }
 
     frame.put(board.columns - levels.size + index, 0, mark, style)
   }
@@ -216,7 +218,11 @@ fn congratulations(app: App) -> Text {
     "Press Enter for the next floe."
   }
 
-  "Your calf is in the sun! {verdict}\n{next}"
+  if app.game().now.is_helped {
+    "Your calf is in the sun, with help! Press r to try it alone.\n{next}"
+  } else {
+    "Your calf is in the sun! {verdict}\n{next}"
+  }
 }
 
 fn key_runs(key: Str, action: Str) -> List<Run> {

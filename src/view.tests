@@ -477,3 +477,53 @@ test "answers are exact even when a win is far away" {
   expect back.contains("moves 63 ") and tilt_on(back) == "E68 S32"
   expect player.press("t").contains("Tip: go west. 61 moves to the sun.")
 }
+
+// The title row, from the floes' marks on.
+fn score_after(keys: Str) -> Text {
+  crop(screen_after(keys), 33, 0, 47, 1)[0].words().list().join(" ")
+}
+
+test "a helped win earns a +, which a win alone replaces" {
+  expect score_after("t") == "············ helped moves 0 par 5"
+  won = "tdddwTws"
+  expect score_after(won) == "+··········· helped moves 5 par 5"
+  expect message_on(screen_after(won)) == [
+    "Your calf is in the sun, with help! Press r to try it alone.",
+    "Press Enter for the next floe.",
+  ]
+  expect screen_after("{won}\r").starts_with("2. Elbow Room")
+  expect score_after("{won}\r") == "+··········· moves 0 par 10"
+  expect score_after("{won}\rprdddws") == "*··········· moves 5 par 5"
+}
+
+test "undo doesn't take help away" {
+  expect score_after("dtu") == "············ helped moves 0 par 5"
+  expect score_after("dtudddws") == "+··········· helped moves 5 par 5"
+}
+
+test "r begins an unhelped try, and at move 0 adds nothing to undo" {
+  expect score_after(each("dtr", "tr", "tru")) == "············ moves 0 par 5"
+  expect score_after("trdddws") == "*··········· moves 5 par 5"
+}
+
+test "undoing a restart returns to the earlier try, helped or not as it was" {
+  expect score_after(each("dtru", "dtrru")) == "············ helped moves 1 par 5"
+  expect score_after("dtruddws") == "+··········· helped moves 5 par 5"
+  expect score_after(each("drtu", "drdtuu")) == "············ moves 1 par 5"
+}
+
+test "a helped win doesn't better a score" {
+  expect score_after("wsdddws") == "o··········· moves 7 par 5"
+  expect score_after("wsdddwsrtdddws") == "o··········· helped moves 5 par 5"
+}
+
+test "the tips win every floe in par" {
+  var player = Player()
+  for index, level in levels {
+    screen = follow_tips(edit player, level.par)
+    expect screen.contains("helped  moves {level.par}  par {level.par}")
+    expect screen.contains("+".repeat(index + 1) + "·".repeat(11 - index))
+    expect screen.contains("That's every floe. Time for a nap.") == (index == 11)
+    _ = player.press("\r")
+  }
+}
