@@ -1,7 +1,7 @@
 // The page that explains the game.
 import extra/tui { Frame, Run, Style }
 
-const sections = [
+const rules = [
   (
     "The aim",
     "Bring your calf to the sun. It follows into each square that you leave, so turning back "
@@ -31,6 +31,16 @@ const sections = [
   ),
 ]
 
+const aids = [
+  (
+    "Stuck?",
+    "Press t for a tip: the first move of a shortest way to the sun. Your try is then helped, "
+      + "until you restart with r. If the floe can't be won, press b to go back to the last "
+      + "position where it could.",
+  ),
+  ("Marks", "* solved alone in par, o solved alone over par, + solved with help."),
+]
+
 const indent = 10
 
 pub fn draw(size: (Size, Size)) -> Frame {
@@ -38,16 +48,25 @@ pub fn draw(size: (Size, Size)) -> Frame {
 
   var frame = Frame.new(size), row = 2
   frame.put(0, 0, "Room on the Floe", Style { bold: true })
+  draw_sections(edit frame, edit row, rules)
+  row += 1
+  draw_sections(edit frame, edit row, aids)
+  frame.put(0, size.1 - 1, "Press ? or Esc to go back.", Style { dim: true })
+  frame
+}
+
+fn draw_sections(edit frame: Frame, edit row: Int, sections: [(Str, Text)]) {
   for (heading, text) in sections {
     frame.put(0, row, heading, Style { color: :cyan, bold: true })
-    for line in tui.wrap([Run { text }], size.0 - indent) {
+    for line in tui.wrap([Run { text }], frame.columns - indent) {
       frame.put_row(indent, row, line)
       row += 1
     }
-
-    row += 1
   }
+}
 
-  frame.put(0, size.1 - 1, "Press ? or Esc to go back.", Style { dim: true })
-  frame
+test "every section is on the page in full, at 80 by 24" {
+  page = draw((80, 24)).text().words().list().join(" ")
+  sections = (rules[..] + aids[..]).map(((heading, text)) => "{heading} {text}").join(" ")
+  expect page == "Room on the Floe {sections} Press ? or Esc to go back."
 }

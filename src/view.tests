@@ -527,3 +527,9 @@ test "the tips win every floe in par" {
     _ = player.press("\r")
   }
 }
+
+test "the rules page explains t, b and the three marks" {
+  for part in ["Press t", "press b", "* solved", "o solved", "+ solved"] {
+    expect screen_after("?").contains(part)
+  }
+}
