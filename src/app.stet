@@ -59,7 +59,7 @@ pub fn App.new() -> App {
   claim not result.solved.has(true)
 
   App {
-    games: levels.map(level => Game(level.floe())),
+    games: levels.map(level => Game(level.floe(), level.solver())),
     solved: List.filled(levels.size, false),
     best: List.filled(levels.size, none),
   }

@@ -54,7 +54,7 @@ pub type Game {
   pub readonly start: Floe,
   pub readonly now: Position,
   pub readonly past: List<Position> = [],
-  solver: Solver = Solver(),
+  solver: Solver,
 }
   claim every method { @start == old @start }
 
@@ -62,7 +62,9 @@ pub type Game {
   claim @now.moves > 0 or @now.floe == @start
   claim every position in @past { position.moves > 0 or position.floe == @start }
 
-pub fn Game.new(start: Floe) -> Game { Game { start, now: Position { floe: start, moves: 0 } } }
+pub fn Game.new(start: Floe, take solver: Solver = Solver()) -> Game {
+  Game { start, now: Position { floe: start, moves: 0 }, solver }
+}
 
 pub fn Game.play(edit self, direction: Direction) -> Turn {
   claim fails == (scene(old @now.floe).refusal(direction) is not none)

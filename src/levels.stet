@@ -1,13 +1,34 @@
 // The floes, from easiest to hardest. picture.stet says how to read them.
+import ./chart { Direction }
 import ./floe { Floe }
 import ./picture
+import ./solver { Solver }
 import ./tilt { Grip }
 
-// `par` is the fewest moves that solve it.
-pub data Level { name: Text, hint: Text, grip: Grip, par: Size, picture: Text }
+// `par` is the fewest moves that solve it. `detours` are wins, in the keys WASD, that pass through
+// the positions that take longest to search. They change no answer, but without them one move on
+// the last floe can take a fifth of a second.
+pub data Level {
+  name: Text,
+  hint: Text,
+  grip: Grip,
+  par: Size,
+  picture: Text,
+  detours: List<Text> = [],
+}
 
 pub fn Level.floe(self) -> Floe {
   picture.read(@picture, @grip) catch _ { panic("the picture of {@name} is wrong") }
+}
+
+pub fn Level.solver(self) -> Solver {
+  var taught = Solver()
+  for keys in @detours { taught.learn(@floe(), read_route(keys)) }
+  taught
+}
+
+pub fn read_route(keys: Str) -> List<Direction> {
+  keys.bytes.map(key => Direction.all["wsad".find(key) else panic("{keys} isn't a route")])
 }
 
 pub const levels: List<Level> = [
@@ -178,6 +199,14 @@ pub const levels: List<Level> = [
     hint: "Everyone has come for the sun. Take your time.",
     grip: 20,
     par: 24,
+    detours: [
+      "aaaasssdddwwadddaaassasssddddwsaaaawwwddwsaasssswddswaawwwdw"
+        + "wadsdwassasssddswdswaaawwwawsdsdds",
+      "aaaasssdddwwadddaaassasssdddswaaawwwdwwdddaaassasssddddwsaaa"
+        + "awwwddwsaasssswddswaawwwdwwadsdwassasssddswdswaaawwwawsdsdds",
+      "aaaasssdddwwadddaaassasssswddddwsaaaawwwddwwaadssasssddswaaw"
+        + "wwdwdwassasssddswdswaaawwwawsdsdds",
+    ],
     picture: """
       ~  ~  ~  ~  M~ c~ ~
       ~  .  4  3  .  .  ~

@@ -1,5 +1,7 @@
 import ./chart { Direction, Spot, all_spots, center }
+import ./game { is_solved }
 import ./plain_solver { solve }
+import ./samples { position_after }
 
 test "every floe can be solved, and its par is the fewest moves" {
   level = levels[each(0..levels.size)]
@@ -19,5 +21,11 @@ test "every slab is symmetrical, so the sun is at its true center" {
   for spot in all_spots {
     opposite = Spot { east: -spot.east, south: -spot.south }
     expect (slab.ground(spot) is :water) == (slab.ground(opposite) is :water)
+  }
+}
+
+test "every detour ends in a win" {
+  for index, level in levels {
+    expect level.detours.all(keys => is_solved(position_after(index + 1, keys)))
   }
 }

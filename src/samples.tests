@@ -3,7 +3,7 @@ import random
 import ./chart { Direction }
 import ./floe { Floe }
 import ./game { take_turn }
-import ./levels { levels }
+import ./levels { levels, read_route }
 import ./picture
 
 // Draws a floe of any outline, from nearly empty to packed, with the mother just off its west side.
@@ -48,9 +48,6 @@ pub fn random_positions(seed: u64) -> List<Floe> {
 // Where these keys, out of WASD, lead on the floe that has that number.
 pub fn position_after(number: Int, keys: Str) -> Floe {
   var here = levels[number - 1].floe()
-  for key in keys.bytes {
-    here = take_turn(here, Direction.all["wsad".find(key) else panic("it isn't a move")]).settled
-  }
-
+  for direction in read_route(keys) { here = take_turn(here, direction).settled }
   here
 }

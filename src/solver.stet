@@ -32,6 +32,16 @@ pub fn Solver.can_win(edit self, floe: Floe) -> Bool {
   found is not none
 }
 
+// Asks about each position on a winning route. From its end backward, that takes almost no search.
+pub fn Solver.learn(edit self, start: Floe, route: [Direction]) {
+  var passed: List<Floe> = [start]
+  for at, way in route {
+    passed.push(after(passed[at], way) else panic("the move is refused"))
+  }
+
+  for floe in reverse passed { _ = @can_win(floe) }
+}
+
 // Returns none if the floe is solved or lost.
 pub fn find_tip(floe: Floe) -> Tip? {
   if is_solved(floe) { return none }

@@ -1,5 +1,5 @@
 #!/usr/bin/env python3
-"""Makes 10,000 moves in the built program, $PROGRAM, and then undoes every one of them."""
+"""Makes 10,000 moves in the built program, $PROGRAM, from each of three positions, and undoes them."""
 import fcntl
 import os
 import pty
@@ -7,6 +7,7 @@ import select
 import struct
 import subprocess
 import termios
+import time
 
 MOVES = 10_000
 
@@ -36,6 +37,18 @@ try:
     # The last floe has the largest herd. The mother swims to and fro beside it.
     type_until(b"p" + b"ad" * (MOVES // 2), b"moves %d " % MOVES)
     type_until(b"u" * MOVES, b"moves 0 ")
+
+    # No position takes longer to search than the first of these, and no lost one than the second.
+    # A search at every key would take many minutes.
+    for opening, to_and_fro, key, answer in [
+        (b"aaaasssdddwwadddaaassasssddddws", b"ws", b"t", b"63 moves to the sun"),
+        (b"aaaasssdddwwadddaaassasssddswaawwwdwwdda", b"da", b"", b"go back 13 moves"),
+    ]:
+        began = time.monotonic()
+        type_until(opening + key, answer)
+        type_until(to_and_fro * (MOVES // 2), b"moves %d " % (len(opening) + MOVES))
+        type_until(b"u" * (len(opening) + MOVES), b"moves 0 ")
+        assert time.monotonic() - began < 60, f"it was slow after {opening}"
 finally:
     program.kill()
     program.wait()
