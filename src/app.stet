@@ -180,10 +180,10 @@ pub fn App.restart(edit self) {
 }
 
 pub fn App.give_tip(edit self) {
-  if @tip is not none or @is_won() or @game().now.lost_moves > 0 { return }
+  if @is_won() or @game().now.lost_moves > 0 { return }
   if edit @replay is some(replay) { replay.finish() }
   @games[@current].accept_help()
-  @tip = find_tip(@game().now.floe)
+  if @tip is none { @tip = find_tip(@game().now.floe) }
 }
 
 // The last floe is followed by the first.

@@ -423,6 +423,12 @@ test "a tip skips the slides, and hides while they're shown again" {
   expect player.watch().last() == screen
 }
 
+test "t skips a replay, even if that tip was given before" {
+  var player = Player()
+  screen = player.press("nnwast")
+  expect player.press(" ") != screen and player.press("t") == screen
+}
+
 test "a tip outlasts the rules, a small window and keys that do nothing" {
   var player = Player()
   screen = player.press("t")
