@@ -1,11 +1,11 @@
 // The state of a sitting, and what the player can do to it. It knows nothing about the screen.
 import ./chart { Direction }
 import ./floe { Floe, Refusal }
-import ./game { Game, is_solved, take_turn, undone }
+import ./game { Game, Position, is_solved, take_turn, undone }
 import ./levels { Level, levels }
 import ./replay { Replay }
 import ./rulebook { scene }
-import ./solver { Tip, find_tip }
+import ./solver { Tip, can_be_won, find_tip, is_best }
 
 pub type LevelIndex = Int where 0 <= it < levels.size
 
@@ -21,6 +21,11 @@ pub type App {
 } where games.size == levels.size and solved.size == levels.size and best.size == levels.size
   // A replay is never left over from another position.
   claim if @replay is some(replay) { replay.turn.settled == @games[@current].now.floe }
+
+  // Nor is a tip, and none is had without the try being helped.
+  claim if @tip is some(tip) {
+    is_best(@games[@current].now.floe, tip) and @games[@current].now.is_helped
+  }
 
   // Play on one floe leaves the others as they were.
   claim every method {
@@ -41,6 +46,11 @@ pub type App {
     every i, was_solved in old @solved {
       if was_solved { @solved[i] }
     }
+  }
+
+  // Nothing that's done in a helped try earns a score, or costs one.
+  claim every method {
+    if (old @games)[old @current].now.is_helped { @best == old @best }
   }
 
   // A best score is never lost or made worse.
@@ -165,7 +175,36 @@ pub fn App.undo(edit self) {
 
 // Goes back to the last position that can be won.
 pub fn App.go_back(edit self) {
-  for _ in 0..@game().now.lost_moves { @undo() }
+  spec before = (old self).game()
+  spec kept = before.past.size - before.now.lost_moves
+  claim if before.now.lost_moves == 0 {
+    self == old self
+  } else {
+    kept >= 0
+      and @game().past == before.past[..kept]
+      and @game().now == undone(before.now, before.past[kept])
+  }
+
+  // It goes far enough, and takes back no move that could have been kept.
+  claim @game().now.moves == 0 or can_be_won(@game().now.floe)
+  claim every i, position in before.past { i <= kept or not can_be_won(position.floe) }
+
+  undos = @game().now.lost_moves
+  for done in 0..undos {
+    invariant @current == old @current and @game().now.lost_moves == undos - done
+    invariant done <= before.past.size and @game().past == before.past[..before.past.size - done]
+    invariant if done == 0 {
+      identical(self, old self)
+    } else {
+      @game().now == undone(before.now, before.past[before.past.size - done])
+    }
+
+    invariant every i, position in before.past {
+      i <= before.past.size - done or not can_be_won(position.floe)
+    }
+
+    @undo()
+  }
 }
 
 pub fn App.restart(edit self) {
@@ -180,6 +219,16 @@ pub fn App.restart(edit self) {
 }
 
 pub fn App.give_tip(edit self) {
+  spec before = (old self).game()
+  claim if can_be_won(before.now.floe) and not is_solved(before.now.floe) {
+    @tip is not none
+      and not @is_sliding()
+      and @game().past == before.past
+      and @game().now == Position { ..before.now, is_helped: true }
+  } else {
+    before.now.moves == 0 or self == old self
+  }
+
   if @is_won() or @game().now.lost_moves > 0 { return }
   if edit @replay is some(replay) { replay.finish() }
   @games[@current].accept_help()

@@ -2,7 +2,7 @@
 import ./chart { Direction, center }
 import ./floe { Floe, Shift, same_animals }
 import ./rulebook { scene }
-import ./solver { Solver }
+import ./solver { Solver, can_be_won }
 
 // All that one move does. The gauge looks at these, and the game plays them.
 pub type Turn {
@@ -62,6 +62,19 @@ pub type Game {
   claim @now.moves > 0 or @now.floe == @start
   claim every position in @past { position.moves > 0 or position.floe == @start }
 
+  claim counts_lost_moves(@now, @past.last())
+  claim every i, position in @past { counts_lost_moves(position, @past.get(i - 1)) }
+
+// A position counts one more than the one before it if it can't be won, and otherwise 0. The first
+// position is taken to be one that can.
+spec fn counts_lost_moves(position: Position, previous: Position?) -> Bool {
+  if position.moves == 0 or can_be_won(position.floe) {
+    position.lost_moves == 0
+  } else {
+    previous is some(before) and position.lost_moves == before.lost_moves + 1
+  }
+}
+
 pub fn Game.new(start: Floe, take solver: Solver = Solver()) -> Game {
   Game { start, now: Position { floe: start, moves: 0 }, solver }
 }
@@ -81,6 +94,8 @@ pub fn Game.play(edit self, direction: Direction) -> Turn {
   turn = take_turn(@now.floe, direction)
 
   // All that follows a lost position is lost, so that takes no search.
+  prove solver.after(@now.floe, direction) == turn.settled
+  proof solver.is_won_through(@now.floe, turn.settled)
   can_win = @now.lost_moves == 0 and @solver.can_win(turn.settled)
   lost_moves = if can_win { 0 } else { @now.lost_moves + 1 }
   @go_to(Position {
@@ -106,6 +121,7 @@ pub fn Game.restart(edit self) {
 
 fn Game.go_to(edit self, take next: Position) {
   proved require next.moves > 0 or next.floe == @start
+  proved require counts_lost_moves(next, @now)
 
   @past.push(replace(edit @now, next))
 }
