@@ -67,22 +67,16 @@ pub fn Solver.new() -> Solver { Solver { is_winnable: Map() } }
 pub fn Solver.can_win(edit self, floe: Floe) -> Bool {
   claim result == can_be_won(floe)
 
-  proof is_won_within(floe, 0)
   if is_solved(floe) { return true }
   if @is_winnable.get(floe) is some(answer) { return answer }
   (visits, found) = search(floe, @is_winnable)
   if found is none {
-    for visited, _ in visits {
-      invariant is_true(@is_winnable)
-
-      @is_winnable[visited] = false
-    }
+    for visited, _ in visits { @is_winnable[visited] = false }
   }
 
   var on_route = found
   while on_route is some(at) {
     invariant is_true(@is_winnable)
-    invariant if on_route is some(i) { i < visits.size and can_be_won(visits.key_at(i)) }
     decreases (on_route else -1) + 1
 
     proof parent_can_be_won(floe, visits, at)

@@ -72,11 +72,6 @@ spec fn is_explored(start: Floe, visits: Visits, end: Int) -> Bool {
 proof fn stays_reached(visits: Visits, before: Visits, new_rank: Int, next: Floe?, max_rank: Int) {
   require extends(visits, before, new_rank)
   claim if has_reached(before, next, max_rank) { has_reached(visits, next, max_rank) }
-
-  if next is some(floe) and before.position(floe) is some(i) {
-    prove visits.key_at(i) == floe
-    prove visits.position(floe) == i
-  }
 }
 
 proof fn stays_explored(start: Floe, visits: Visits, before: Visits, end: Int, new_rank: Int) {
@@ -101,8 +96,6 @@ proof fn stays_explored(start: Floe, visits: Visits, before: Visits, end: Int, n
 
 pub proof fn is_won_within(floe: Floe, moves: Int) {
   claim if wins_within(floe, moves) { can_be_won(floe) }
-
-  prove wins_within(floe, Moves { count: moves }.count) == wins_within(floe, moves)
 }
 
 proof fn more_moves_win(floe: Floe, fewer: Int, more: Int) {
@@ -136,8 +129,6 @@ proof fn parent_can_be_won(start: Floe, visits: Visits, i: Int) {
     parent < i and can_be_won(visits.key_at(parent))
   }
 
-  prove has_source(start, visits, i)
-
   if visits.value_at(i).parent is some(parent) {
     is_won_through(visits.key_at(parent), visits.key_at(i))
   }
@@ -159,9 +150,6 @@ proof fn start_can_be_won(start: Floe, visits: Visits, i: Int) {
   claim can_be_won(start)
   decreases i
 
-  prove has_source(start, visits, i)
-
-  parent_can_be_won(start, visits, i)
   if visits.value_at(i).parent is some(parent) {
     start_can_be_won(start, visits, parent)
   } else {
@@ -187,7 +175,6 @@ proof fn no_win_is_missed(
 
   decreases moves
 
-  is_won_within(floe, moves)
   if wins_within(floe, moves) and visits.position(floe) is some(i) and i < end {
     prove visits.key_at(i) == floe
     prove is_expanded(visits, i) and moves > 0
