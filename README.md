@@ -17,6 +17,8 @@ it dips. You and your calf are magenta, lighter walruses are green, and the rest
 | arrows, WASD or HJKL | Move or shove |
 | u, z or Backspace | Undo, as far back as you like |
 | r | Start the floe again, which can be undone too |
+| t | Get a tip, which makes this try a helped one |
+| b | If the floe can't be won, go back to where it could |
 | Space | Watch the last slides again |
 | n, p | Go to the next or previous floe |
 | Enter | After a win, go to the next unsolved floe |
@@ -44,6 +46,14 @@ A capital does the same as its small letter, and Ctrl-H does the same as Backspa
 The gauge shows the tilt now (●), the tilt right after each of your four moves, what would follow,
 and where the tilt would end up. Sleepers stay put while ● is inside the box.
 
+## If you're stuck
+- **The warning.** When no series of moves can win the floe, the game says so, and how many moves b
+  will take back. You can still move. Neither the warning nor b counts as help.
+- **Tips.** t gives the first move of a shortest solution and its length, and marks that move's row
+  in the gauge with `>`. Ties go north, south, west, east.
+- **Marks.** A tip makes your try "helped" until you press r, whatever you undo. A helped win marks
+  the floe `+`. A win without help replaces that with `o`, or with `*` if it's in par.
+
 ## What's proved
 src/rulebook.stet states the rules above a second time, apart from the code, and the code is proved
 to follow it. All that they share is `Slab.ground`, which is proved to give back the ground that was
@@ -60,13 +70,29 @@ For any floe, and not only these twelve:
 - Every turn comes to an end, without a crash. By then nobody is left who can slide, and nobody is
   left swimming while an edge is free.
 
+For the solver, on any floe:
+- It says that a position can be won just when some series of those turns, however long, solves it.
+  That includes the answers that it remembers.
+- It has a tip just when the floe is unsolved and can be won. No way is shorter than the tip's, and
+  none that's as short comes earlier in the order of ties.
+- Following a tip leads to a tip of one move fewer, or to the win if it said one move.
+- A search never loops for ever. How much time and memory it needs isn't proved.
+
 For the actions that the keys call, in src/app.stet:
 - A move plays exactly that turn, even during a slide. A solved floe takes no move.
 - Undo brings back exactly the position before the last move or restart, and restart brings back the
   floe's first position.
+- After any move, a position counts as lost just when it can't be won, and its count is the fewest
+  undos to one that isn't lost. Going back makes just those undos, and elsewhere changes nothing. A
+  floe's first position never counts as lost. That it can be won is only tested.
+- Asking for a tip gives one wherever there is one, ends the slides, and makes no move. A tip is
+  always right for the position being played, and the try is then helped.
+- Moving and undoing a move keep a try helped or not as it was. A restart begins an unhelped try,
+  and undoing it brings back the earlier one.
 - Play on one floe leaves the others' positions, histories and best scores as they were. Changing
   floes or watching a slide changes none of those on any floe.
-- Only a win sets a best score, and that's never lost or made worse.
+- Only a win without help sets a best score, and that's never lost or made worse. Any win makes a
+  floe solved, for good.
 - The floe that's handed to the screen goes through the turn's own shifts, one at a time and in
   order. Once they've all been shown, it's the floe that's being played. Watching again starts the
   same turn's shifts over.
@@ -87,9 +113,12 @@ they don't rule out a crash. Indexes and arithmetic there are checked at run tim
 - The colors. With 16, tests read every square's ground and hide back, and check that no character
   has its background's color. With more, they only check the hides, the sea and the ice's shading.
 - Which action each key calls, which unsolved floe Enter picks, the title row, the story and the
-  messages. These are compared with a plain version of a sitting, after every key of a random run.
+  messages. That includes the marks, when a warning or tip shows, and which row of the gauge is
+  marked. These are compared with a plain version of a sitting, after every key of a random run.
 - That each capital does what its small letter does, and Ctrl-H what Backspace does.
 - The pace of the slides, typing ahead, the rules page, resizing, and putting the terminal back.
+- That 10,000 moves and undos stay quick in the hardest position, and in a lost one. Timed by hand,
+  the slowest tip takes about 0.25 s, and the slowest move, which brings a warning, under 0.1 s.
 - Reading a floe from its picture, that every floe can be solved, and that its par is the fewest
   moves. A search checks the last two.
 - That the rulebook says what this page does. The game is compared with examples, and on random
