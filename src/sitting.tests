@@ -85,8 +85,7 @@ fn Sitting.press(edit self, key: Str) {
     "a" | "A" | "h" | "H" | "\x1b[D" => @move(:west)
     "d" | "D" | "l" | "L" | "\x1b[C" => @move(:east)
     "u" | "U" | "z" | "Z" | "\x7f" | "\x08" => {
-      _ = @steps[@current].pop()
-      @visit(@current)
+      if @steps[@current].pop() is none { @refusal = none } else { @visit(@current) }
     }
     "b" | "B" => for _ in 0..@undos_needed() { @press("u") }
     "r" | "R" => {
@@ -307,4 +306,10 @@ test "the marks are right however tips, undos and restarts are mixed with wins" 
       for key in bursts[rng.below(bursts.size)].chars { press(edit player, edit sitting, "{key}") }
     }
   }
+}
+
+test "an undo with nothing to undo leaves the tip" {
+  var player = Player(), sitting = Sitting {}
+  for key in ["t", "u"] { press(edit player, edit sitting, key) }
+  expect marked_moves(player.look()) == "→"
 }
