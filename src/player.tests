@@ -7,8 +7,11 @@ import ./view
 
 pub type Player { pub readonly app: App, size: (Int, Int), session: ui.Session }
 
+// Tests start thousands of games, so the solvers are taught just once.
+const new_app = App.new()
+
 pub fn Player.new(size: (Int, Int) = (80, 24)) -> Player {
-  Player { app: App.new(), size, session: ui.Session.new(size) }
+  Player { app: new_app, size, session: ui.Session.new(size) }
 }
 
 pub fn Player.frame(edit self) -> Frame {
