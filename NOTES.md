@@ -24,6 +24,9 @@ None.
     north, south, west, east.
 15. A helped try never earns `o` or `*`, and never costs the player one. A tip makes a try helped
     until r, whatever is undone, and undoing a restart returns to the earlier try as it was.
+16. Some undos and then as many redos bring back the same position and move count. b counts as its
+    undos, and a u with nothing to undo doesn't count.
+17. y never brings back a position from a line of play that was left by a move or r.
 
 ## Other rules that a player would notice
 - A key that's pressed during a slide acts at once, as it would have after the slide.
@@ -31,6 +34,11 @@ None.
 - A solved floe takes no more moves, until an undo or a restart.
 - Each floe keeps its position and its undo history while another is played.
 - Space has nothing to show again after an undo, a restart or a change of floe.
+- Redoing a move keeps the try helped or not as it is now, so a win that's redone after a tip is a
+  helped one. Redoing a restart returns to the later try, helped or not as it was left.
+- A redo never changes a floe's mark, since the win was marked when it was first played.
+- A redo takes a tip away.
+- A move key on a solved floe makes no move, so an undone restart can still be redone after it.
 - A slide waits while the rules page is open. After that, or after a window that was too small, the
   next shift gets its full delay.
 - A key that's pressed in a window that's too small isn't kept for later. What counts is the
