@@ -1,4 +1,4 @@
-// One floe being played: whole turns, and the history that undo goes back through.
+// One floe being played: whole turns, and the history that undo and redo go through.
 import ./chart { Direction, center }
 import ./floe { Floe, Shift, same_animals }
 import ./rulebook { scene }
@@ -41,8 +41,9 @@ pub fn is_solved(floe: Floe) -> Bool {
 pub data Position {
   floe: Floe,
   moves: Size,
-  lost_moves: Size = 0,     // the fewest undos that reach a position that can be won
-  is_helped: Bool = false,  // whether the try has had a tip
+  lost_moves: Size = 0,          // the fewest undos that reach a position that can be won
+  is_helped: Bool = false,       // whether the try has had a tip
+  last_move: Direction? = none,  // the one that led here, unless this begins a try
 }
 
 // Undoing a move keeps the try's help. Undoing a restart returns to the earlier try as it was.
@@ -54,6 +55,7 @@ pub type Game {
   pub readonly start: Floe,
   pub readonly now: Position,
   pub readonly past: List<Position> = [],
+  pub readonly future: List<Position> = [],  // what undo took away, with the next to redo last
   solver: Solver,
 }
   claim every method { @start == old @start }
@@ -103,6 +105,7 @@ pub fn Game.play(edit self, direction: Direction) -> Turn {
     moves: @now.moves + 1,
     lost_moves,
     is_helped: @now.is_helped,
+    last_move: direction,
   })
 
   turn
@@ -116,7 +119,7 @@ pub fn Game.restart(edit self) {
   claim @past == if old @now.moves > 0 { old @past + [old @now] } else { old @past }
 
   first = Position { floe: @start, moves: 0 }
-  if @now.moves > 0 { @go_to(first) } else { @now = first }
+  if @now.moves > 0 { @go_to(first) } else { (@now, @future) = (first, []) }
 }
 
 fn Game.go_to(edit self, take next: Position) {
@@ -124,6 +127,7 @@ fn Game.go_to(edit self, take next: Position) {
   proved require counts_lost_moves(next, @now)
 
   @past.push(replace(edit @now, next))
+  @future.clear()
 }
 
 // Returns false if there's nothing to undo.
@@ -137,6 +141,14 @@ pub fn Game.undo(edit self) -> Bool {
 
   var last = @past.pop() else return false
   if @now.moves > 0 { last.is_helped = @now.is_helped }
-  @now = last
+  @future.push(replace(edit @now, last))
+  true
+}
+
+// Returns false if there's nothing to redo.
+pub fn Game.redo(edit self) -> Bool {
+  var next = @future.pop() else return false
+  if next.moves > 0 { next.is_helped = @now.is_helped }
+  @past.push(replace(edit @now, next))
   true
 }

@@ -36,3 +36,46 @@ test "undo goes back through every position, restarts included" (steps: List<Dir
   for position in reverse seen { expect game.undo() and game.now == position }
   expect not game.undo() and game.now == small_game().now
 }
+
+type Step = move(Direction) | restart | undo | redo | accept_help
+
+fn game_after(steps: [Step]) -> Game {
+  var game = small_game()
+  for step in steps {
+    match step {
+      :move(direction) => _ = game.play(direction) catch _ { continue }
+      :restart => game.restart()
+      :undo => _ = game.undo()
+      :redo => _ = game.redo()
+      :accept_help => game.accept_help()
+    }
+  }
+
+  game
+}
+
+test "redo comes forward through every position that undo took away" (
+  steps: List<Step>,
+  undos: u8,
+) {
+  var game = game_after(steps), taken = List<Position>()
+  for _ in 0..undos {
+    before = copy game.now
+    if game.undo() { taken.push(before) }
+  }
+
+  for position in reverse taken { expect game.redo() and game.now == position }
+}
+
+test "a move or a restart leaves nothing to redo" (steps: List<Step>, last: Direction?) {
+  var game = game_after(steps)
+  _ = game.undo()
+  if last is some(direction) {
+    _ = game.play(direction) catch _ { return }
+  } else {
+    game.restart()
+  }
+
+  before = copy game
+  expect not game.redo() and game == before
+}
