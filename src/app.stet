@@ -37,7 +37,7 @@ pub type App {
     }
   }
 
-  claim every method except [move, undo, go_back, restart, give_tip] { @games == old @games }
+  claim every method except [move, undo, redo, go_back, restart, give_tip] { @games == old @games }
   claim every method except [change_floe, go_on] { @current == old @current }
   claim every method except [move] { @best == old @best and @solved == old @solved }
 
@@ -171,6 +171,13 @@ pub fn App.undo(edit self) {
 
   @forget_last_move()
   if @games[@current].undo() { @tip = none }
+}
+
+// A win that's redone was marked when it was first played.
+pub fn App.redo(edit self) {
+  if not @games[@current].redo() { return }
+  turn = @games[@current].last_turn()
+  (@refusal, @replay, @tip) = (none, turn.map(redone => Replay(redone)), none)
 }
 
 // Goes back to the last position that can be won.

@@ -152,3 +152,10 @@ pub fn Game.redo(edit self) -> Bool {
   @past.push(replace(edit @now, next))
   true
 }
+
+// Works out again the turn that led here. Returns none at the start of a try.
+pub fn Game.last_turn(self) -> Turn? {
+  direction = try @now.last_move
+  before = @past.last() else panic("a move leaves a position to go back to")
+  take_turn(before.floe, direction) catch _ { panic("that move was played from there") }
+}

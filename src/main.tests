@@ -221,3 +221,10 @@ test "with NO_COLOR, a tip's row is still marked" {
   expect marked_moves(screen.text()) == "→"
   expect style_at(screen, 47, 18).reverse and not style_at(screen, 47, 17).reverse
 }
+
+test "y still redoes after Ctrl-Z has suspended the game" {
+  run_as_written()
+  expect screen_after(["ddduu", "\x1a", "yy"]).contains("moves 1 ")  // as it was suspended
+  left_at = Stdout.out.find_bytes("\x1b[?1049l") else panic("it never left the screen")
+  expect last_screen(left_at + 1).text().contains("moves 3 ")
+}

@@ -91,6 +91,7 @@ fn handle_game_key(edit app: App, key: Key) {
 
   match key {
     :char('u') | :char('z') | :backspace => app.undo()
+    :char('y') => app.redo()
     :char('b') => app.go_back()
     :char('t') => app.give_tip()
     :char('r') => app.restart()

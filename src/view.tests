@@ -121,7 +121,7 @@ test "a key that's pressed during a slide acts as it would have afterward" {
 test "whatever is pressed, the screen ends up showing the game as it stands" (choices: List<u8>) {
   var player = Player()
   _ = player.press("n".repeat(choices.size % levels.size))
-  keys = "wasdwasdwasdur np\r".char_list()
+  keys = "wasdwasdwasduyr np\r".char_list()
   for choice in choices.first_items(40) { _ = player.press("{keys[choice % keys.size]}") }
   _ = player.watch()
   expect player.app.shown_floe() == player.app.game().now.floe
@@ -166,12 +166,12 @@ test "slides carry on after keys that arrive just as a shift falls due" {
   var player = Player()
   _ = player.press(avalanche)
   _ = player.wait()
-  _ = player.press(each(" ", "ud"))
+  _ = player.press(each(" ", "ud", "uy"))
   expect player.watch().last() == screen_after(avalanche)
 }
 
 test "keys that arrive together act as they would one by one" (choices: List<u8>) {
-  keys = "wasdwasdwasdur np\r?".char_list()
+  keys = "wasdwasdwasduyr np\r?".char_list()
   typed = choices.first_items(40).map(choice => "{keys[choice % keys.size]}")
   var patient = Player()
   _ = patient.press(avalanche)
@@ -538,4 +538,142 @@ test "the rules page explains t, b and the three marks" {
   for part in ["Press t", "press b", "* solved", "o solved", "+ solved"] {
     expect screen_after("?").contains(part)
   }
+}
+
+// The title's move count and the gauge's tilt, as in "moves 1 W10 S1".
+fn progress_after(keys: Str) -> Text {
+  screen = screen_after(keys)
+  title = screen.lines()[0].words().list()
+  "{title.last_items(4)[..2].join(" ")} {tilt_on(screen)}"
+}
+
+test "y goes forward as far as the player had got, and u undoes it again" {
+  expect screen_after("y") == screen_after("")
+  expect progress_after("ddduuy") == "moves 2 W7 S2"
+  expect progress_after("ddduuyY") == "moves 3 E1 S2"
+  expect screen_after("ddduuyYy") == screen_after("ddduuyY")
+  expect progress_after("ddduuyYyu") == "moves 2 W7 S2"
+}
+
+test "holding u too long loses nothing" {
+  expect screen_after("ddduuuuuuyyy") == screen_after("ddd")
+}
+
+test "a move forgets what there was to redo, even if it's the same one" {
+  expect progress_after("ddduuwy") == "moves 2 W12 N3"
+  expect progress_after("ddduudy") == "moves 2 W7 S2"
+}
+
+test "r forgets what there was to redo, even at move 0" {
+  expect screen_after(each("ddduury", "dury", "drwury")) == screen_after("")
+}
+
+test "each floe keeps its own moves to redo, through the rules and a refused move" {
+  expect screen_after("ddduuny") == screen_after("ddduun")
+  expect screen_after("ddduunsp?y?") == screen_after("ddduu")
+  expect screen_after("ddduunsp?y?a").contains("You won't take your calf back into the water.")
+  expect progress_after("ddduunsp?y?ay") == "moves 2 W7 S2"
+  expect screen_after("ddduunsp?y?ay") == screen_after("dd")
+}
+
+test "no key but a move or r forgets what there is to redo" {
+  for key in every_key {
+    is_move = key.size > 1 or "wasdhjkl".contains(key.lower_ascii())
+    if is_move or key is "r" | "R" | "q" | "Q" | "\x03" { continue }
+    if key == "\x1a" { continue }  // A Player can't be resumed, so main.tests tries Ctrl-Z.
+    way_back = match key {
+      "n" | "N" => "p"
+      "p" | "P" => "n"
+      "?" => "?"
+      else => ""
+    }
+
+    var player = Player()
+    for keys in ["ddduu", key[..], way_back] { _ = player.press(keys) }
+    expect tilt_on(player.press("yyy")) == "E1 S2"
+  }
+}
+
+test "a move key on a solved floe forgets nothing" {
+  expect screen_after("dddwsrwuuayy") == screen_after("dddwsrw")
+}
+
+test "an undone restart is redone in its turn, and then the moves that followed it" {
+  expect progress_after("dddrwuu") == "moves 3 E1 S2"
+  expect screen_after("dddrwuuy") == screen_after("")
+  expect screen_after("dddrwuuyy") == screen_after("w")
+  expect screen_after("dddrwuuyy").contains("moves 1 ")
+  expect progress_after("dddrwuuyyuu") == "moves 3 E1 S2"
+}
+
+test "a redone restart clears a refusal, and has nothing to replay" {
+  expect screen_after("ddruw").contains("That walrus weighs 7")
+  expect screen_after("ddruwy") == screen_after("")
+  expect screen_after("nnwasruuyy ") == screen_after("nn") and delays_after("nnwasruuyy ") == []
+}
+
+test "a redone move shows its slides and story as it first did, and Space replays them" {
+  var player = Player()
+  _ = player.press("nnwas")
+  first_time = player.watch()
+  expect tilt_on(player.press("uy")) == "E16 S6"
+  expect player.watch() == first_time
+  expect tilt_on(player.look()) == "E23 S6"
+  expect player.look().lines()[story_row].trim() == "7 slides east"
+  _ = player.press(" ")
+  expect player.watch() == first_time
+}
+
+test "a move that's undone and redone in mid-slide gets its full delay again" {
+  var player = Player()
+  _ = player.press(avalanche)
+  _ = player.idle(300ms)
+  _ = player.press("uy")
+  expect player.wait() == 400ms
+}
+
+test "during a slide, y acts at once" { expect progress_after("nnwasauuyy") == "moves 4 E15 S7" }
+
+test "with nothing to redo, y leaves the slides, a refusal and a tip as they are" {
+  var player = Player()
+  screen = player.press(each(avalanche, "nnwasuy", "ddw", "t"))
+  before = copy player.app
+  expect player.press("y") == screen and player.app == before
+}
+
+test "y redoes what b took back one move at a time, with the warning" {
+  back = "{to_floe_7}aawddb"
+  expect screen_after(back).contains("moves 2 ")
+  expect progress_after("{back}y") == "moves 3 E5 S2"
+  expect message_on(screen_after("{back}y")) == [warning("1 move"), ""]
+  expect progress_after("{back}yyy") == "moves 5 E85 S8"
+  expect message_on(screen_after("{back}yyy")) == [warning("3 moves"), ""]
+  expect screen_after("{back}yyyb") == screen_after(back)
+}
+
+test "redoing a winning move shows the win again" {
+  expect score_after("wsdddwsuy") == "o··········· moves 7 par 5"
+  expect message_on(screen_after("wsdddwsuy"))[0]
+    == "Your calf is in the sun! It can be done in 2 moves fewer."
+  expect screen_after("wsdddwsuy\r").starts_with("2. Elbow Room")
+}
+
+test "redoing a move takes a tip away, but not the help" {
+  expect screen_after("dduty") == screen_after("dtd")
+  expect score_after("ddutydws") == "+··········· helped moves 5 par 5"
+  expect score_after("tdddwsuy") == "+··········· helped moves 5 par 5"
+  expect score_after("dddwsuty") == "*··········· helped moves 5 par 5"
+}
+
+test "redoing a restart returns to the later try, helped or not as it was left" {
+  expect score_after(each("drtuydddws", "drdtuuyyddws")) == "+··········· helped moves 5 par 5"
+  expect score_after(each("dtruydddws", "drutydddws")) == "*··········· moves 5 par 5"
+}
+
+test "2,000 moves can be undone and redone" {
+  set_time_limit(120s)
+  var player = Player()
+  played = player.press("ws".repeat(1000))
+  expect player.press("u".repeat(2000)).contains("moves 0 ")
+  expect player.press("y".repeat(2000)) == played and played.contains("moves 2000 ")
 }
