@@ -254,9 +254,11 @@ fn player_in_mid_game(seed: u64) -> Player {
   player
 }
 
-// Every ASCII character and each arrow.
-const every_key: List<Text> =
-  List.filled_by(128, code => "{Char(u8(code))}") + [up, down, right, "\x1b[D"]
+// Every ASCII character and each arrow. Ctrl-Z is last, since a Player reads no key after it.
+const every_key: List<Text> = List
+    .filled_by(128, code => "{Char(u8(code))}")
+    .filter(key => key != "\x1a")
+  + [up, down, right, "\x1b[D", "\x1a"]
 
 test "nothing that happens in a window that's too small changes the game" (seed: u64) {
   var rng = random.new(seed), player = player_in_mid_game(seed)
@@ -336,11 +338,11 @@ test "a capital does just what its small letter does, and Ctrl-H what Backspace 
 
 test "no other Ctrl key acts as its letter" {
   // Ctrl-C quits, and Ctrl-M is Enter, which does nothing before a win.
-  var player = Player()
-  _ = player.press("dd")
-  before = copy player.app
   for code in 0..32 {
     if code is 3 | 8 { continue }
+    var player = Player()
+    _ = player.press("dd")
+    before = copy player.app
     _ = player.press("{Char(u8(code))}")
     expect player.app == before and not player.has_quit()
   }
