@@ -15,6 +15,7 @@ type Step = move(Direction) | restart
 type Sitting {
   current: Int = 0,
   steps: List<List<Step>> = List.filled(12, []),
+  undone_steps: List<List<Step>> = List.filled(12, []),
   marks: List<Text> = List.filled(12, "·"),
   helped_tries: Set<(Int, Int)> = Set(),
   refusal: Refusal? = none,
@@ -66,6 +67,7 @@ fn Sitting.move(edit self, direction: Direction) {
 
   (@turn, @refusal, @shifts_shown, @advised_route) = (turn, none, 0, [])
   @steps[@current].push(:move(direction))
+  @undone_steps[@current].clear()
   if not is_solved(@floe()) { return }
   if @is_helped() {
     if @marks[@current] == "·" { @marks[@current] = "+" }
@@ -78,18 +80,39 @@ fn Sitting.visit(edit self, index: Int) {
   (@current, @turn, @refusal, @advised_route) = (index % 12, none, none, [])
 }
 
+fn Sitting.undo(edit self) {
+  @refusal = none
+  step = @steps[@current].pop() else return
+  @undone_steps[@current].push(step)
+  @visit(@current)
+}
+
+// A move is simply played again, and may earn a mark again.
+fn Sitting.redo(edit self) {
+  var rest = copy @undone_steps[@current]
+  step = rest.pop() else return
+  if step is :move(direction) {
+    @move(direction)
+  } else {
+    @steps[@current].push(:restart)
+    @visit(@current)
+  }
+
+  @undone_steps[@current] = rest
+}
+
 fn Sitting.press(edit self, key: Str) {
   match key {
     "w" | "W" | "k" | "K" | "\x1b[A" => @move(:north)
     "s" | "S" | "j" | "J" | "\x1b[B" => @move(:south)
     "a" | "A" | "h" | "H" | "\x1b[D" => @move(:west)
     "d" | "D" | "l" | "L" | "\x1b[C" => @move(:east)
-    "u" | "U" | "z" | "Z" | "\x7f" | "\x08" => {
-      if @steps[@current].pop() is none { @refusal = none } else { @visit(@current) }
-    }
+    "u" | "U" | "z" | "Z" | "\x7f" | "\x08" => @undo()
+    "y" | "Y" => @redo()
     "b" | "B" => for _ in 0..@undos_needed() { @press("u") }
     "r" | "R" => {
       if not @moves().is_empty() { @steps[@current].push(:restart) }
+      @undone_steps[@current].clear()
       @helped_tries.swap_remove(@this_try())
       @visit(@current)
     }
@@ -243,7 +266,10 @@ fn watch_one_shift(edit player: Player, edit sitting: Sitting) {
 }
 
 const move_keys = ["w", "s", "a", "d", "k", "j", "h", "l", "\x1b[A", "\x1b[B", "\x1b[D", "\x1b[C"]
-const other_keys = ["u", "z", "\x7f", "\x08", "r", " ", " ", "n", "p", "\r", "x", "b", "t", "t"]
+
+const other_keys = [
+  "u", "z", "\x7f", "\x08", "r", " ", " ", "n", "p", "\r", "x", "b", "t", "t", "y",
+]
 
 test "the screen follows a plain version of the sitting, whatever is pressed" (seed: u64) {
   set_time_limit(120s)
@@ -255,6 +281,19 @@ test "the screen follows a plain version of the sitting, whatever is pressed" (s
     has_caps_lock = rng.below(3) == 0
     press(edit player, edit sitting, if has_caps_lock { key.upper_ascii() } else { key })
     for _ in 0..rng.below(4) { watch_one_shift(edit player, edit sitting) }
+  }
+}
+
+// Random keys seldom leave anything to redo.
+test "the screen is right however redos are mixed with other keys" (seed: u64) {
+  set_time_limit(120s)
+  var rng = random.new(seed), player = Player(), sitting = Sitting {}
+  for _ in 0..rng.below(12) { press(edit player, edit sitting, "n") }
+  for keys in ["wasdwasdwasdrt", "uuuuubyt", "yyyyyyuubt np\r", "yyyyuuuwasdrnp"] {
+    for _ in 0..8 {
+      press(edit player, edit sitting, "{Char(keys[rng.below(keys.size)])}")
+      for _ in 0..rng.below(3) { watch_one_shift(edit player, edit sitting) }
+    }
   }
 }
 
@@ -297,7 +336,7 @@ test "Enter passes over solved floes" {
 test "the marks are right however tips, undos and restarts are mixed with wins" (seed: u64) {
   set_time_limit(120s)
   var rng = random.new(seed), player = Player(), sitting = Sitting {}
-  bursts = ["t", "u", "uuuuu", "r", "r", "ru", "ws", "np"]
+  bursts = ["t", "u", "uuuuu", "r", "r", "ru", "ws", "np", "y", "yyyyy", "uty", "rtuy"]
   for _ in 0..12 {
     if rng.below(3) == 0 {
       press(edit player, edit sitting, "b")
