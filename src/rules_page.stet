@@ -39,6 +39,7 @@ const aids = [
       + "position where it could.",
   ),
   ("Marks", "* solved alone in par, o solved alone over par, + solved with help."),
+  ("Replay", "Press Space to watch the last slides again."),
 ]
 
 const indent = 10

@@ -27,9 +27,9 @@ const time_between_walruses = 400ms
 const key_help = [
   ("arrows", "move"),
   ("u", "undo"),
+  ("y", "redo"),
   ("r", "restart"),
   ("t", "tip"),
-  ("space", "replay"),
   ("n/p", "floes"),
   ("?", "rules"),
   ("q", "quit"),

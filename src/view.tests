@@ -390,9 +390,13 @@ test "b goes back no farther than it has to" {
   expect screen_after("{lost}Bbu").contains("moves 1 ")
 }
 
-test "the row of keys names t, and is whole" {
+test "the row of keys names t and y, and is whole" {
   expect screen_after("").lines()[23].trim()
-    == "arrows move  u undo  r restart  t tip  space replay  n/p floes  ? rules  q quit"
+    == "arrows move  u undo  y redo  r restart  t tip  n/p floes  ? rules  q quit"
+}
+
+test "the rules page names Space, which the row of keys has no room for" {
+  expect screen_after("?").contains("Press Space to watch the last slides again.")
 }
 
 test "t gives a tip and marks its row, until a move is made" {
