@@ -1,5 +1,5 @@
 #!/usr/bin/env python3
-"""Makes 10,000 moves in the built program, $PROGRAM, from each of three positions, and undoes them."""
+"""Makes, undoes and redoes 10,000 moves in the built program, $PROGRAM, from three positions."""
 import fcntl
 import os
 import pty
@@ -31,12 +31,19 @@ def type_until(keys, expected):
             seen = b""
 
 
+def undo_and_redo(moves):
+    """Ends at the floe's first position."""
+    type_until(b"u" * moves, b"moves 0 ")
+    type_until(b"y" * moves, b"moves %d " % moves)
+    type_until(b"u" * moves, b"moves 0 ")
+
+
 try:
     type_until(b"", b"moves 0 ")
 
     # The last floe has the largest herd. The mother swims to and fro beside it.
     type_until(b"p" + b"ad" * (MOVES // 2), b"moves %d " % MOVES)
-    type_until(b"u" * MOVES, b"moves 0 ")
+    undo_and_redo(MOVES)
 
     # No position takes longer to search than the first of these, and no lost one than the second.
     # A search at every key would take many minutes.
@@ -47,7 +54,7 @@ try:
         began = time.monotonic()
         type_until(opening + key, answer)
         type_until(to_and_fro * (MOVES // 2), b"moves %d " % (len(opening) + MOVES))
-        type_until(b"u" * (len(opening) + MOVES), b"moves 0 ")
+        undo_and_redo(len(opening) + MOVES)
         assert time.monotonic() - began < 60, f"it was slow after {opening}"
 finally:
     program.kill()
