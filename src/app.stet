@@ -1,7 +1,7 @@
 // The state of a sitting, and what the player can do to it. It knows nothing about the screen.
 import ./chart { Direction }
 import ./floe { Floe, Refusal }
-import ./game { Game, Position, is_solved, take_turn, undone }
+import ./game { Game, Position, is_solved, redone, take_turn, undone }
 import ./levels { Level, levels }
 import ./replay { Replay }
 import ./rulebook { scene }
@@ -62,7 +62,10 @@ pub type App {
 
 pub fn App.new() -> App {
   claim every i, game in result.games {
-    game.start == levels[i].floe() and game.now.moves == 0 and game.past.is_empty()
+    game.start == levels[i].floe()
+      and game.now.moves == 0
+      and game.past.is_empty()
+      and game.future.is_empty()
   }
 
   claim every score in result.best { score is none }
@@ -125,6 +128,8 @@ pub fn App.move(edit self, direction: Direction) {
     @game().past == before.past + [before.now]
       and @game().now.moves == before.now.moves + 1
       and @game().now.floe == take_turn(before.now.floe, direction).settled
+      and @game().now.last_move == direction
+      and @game().future.is_empty()
   } else {
     @game() == before
   }
@@ -164,7 +169,9 @@ pub fn App.move(edit self, direction: Direction) {
 pub fn App.undo(edit self) {
   spec before = (old self).game()
   claim if before.past.last() is some(last) {
-    @game().past + [last] == before.past and @game().now == undone(before.now, last)
+    @game().past + [last] == before.past
+      and @game().now == undone(before.now, last)
+      and @game().future == before.future + [before.now]
   } else {
     @game() == before
   }
@@ -175,9 +182,32 @@ pub fn App.undo(edit self) {
 
 // A win that's redone was marked when it was first played.
 pub fn App.redo(edit self) {
+  spec before = (old self).game()
+  claim if before.future.last() is some(next) {
+    @game().future + [next] == before.future
+      and @game().past == before.past + [before.now]
+      and @game().now == redone(before.now, next)
+      and @refusal is none
+      and @tip is none
+  } else {
+    self == old self
+  }
+
+  // It only ever goes where a restart or one move would, and shows that move from its start.
+  claim if not before.future.is_empty() {
+    if @game().now.last_move is some(way) {
+      @replay is some(replay)
+        and replay.turn == take_turn(before.now.floe, way)
+        and replay.shown.is_empty()
+        and @game().now.moves == before.now.moves + 1
+    } else {
+      @replay is none and @game().now.floe == before.start and @game().now.moves == 0
+    }
+  }
+
   if not @games[@current].redo() { return }
   turn = @games[@current].last_turn()
-  (@refusal, @replay, @tip) = (none, turn.map(redone => Replay(redone)), none)
+  (@refusal, @replay, @tip) = (none, turn.map(played => Replay(played)), none)
 }
 
 // Goes back to the last position that can be won.
@@ -192,6 +222,9 @@ pub fn App.go_back(edit self) {
       and @game().now == undone(before.now, before.past[kept])
   }
 
+  // Each position that it leaves can be redone.
+  claim is_kept_to_redo(before, @game().future, before.now.lost_moves)
+
   // It goes far enough, and takes back no move that could have been kept.
   claim @game().now.moves == 0 or can_be_won(@game().now.floe)
   claim every i, position in before.past { i <= kept or not can_be_won(position.floe) }
@@ -200,6 +233,7 @@ pub fn App.go_back(edit self) {
   for done in 0..undos {
     invariant @current == old @current and @game().now.lost_moves == undos - done
     invariant done <= before.past.size and @game().past == before.past[..before.past.size - done]
+    invariant is_kept_to_redo(before, @game().future, done)
     invariant if done == 0 {
       identical(self, old self)
     } else {
@@ -214,11 +248,23 @@ pub fn App.go_back(edit self) {
   }
 }
 
+// Whether this is the future that so many undos of moves would leave.
+spec fn is_kept_to_redo(before: Game, future: [Position], undos: Int) -> Bool {
+  future.size == before.future.size + undos
+    and before.future.is_prefix_of(future)
+    and (undos == 0 or future[before.future.size] == before.now)
+    and every back in 1..undos {
+      before.past.get(before.past.size - back) is some(left)
+        and future[before.future.size + back] == undone(before.now, left)
+    }
+}
+
 pub fn App.restart(edit self) {
   spec before = (old self).game()
   claim @game().now.floe == before.start and @game().now.moves == 0
   claim @game().past == if before.now.moves > 0 { before.past + [before.now] } else { before.past }
   claim not @game().now.is_helped
+  claim @game().future.is_empty()
 
   @forget_last_move()
   @tip = none
@@ -231,6 +277,7 @@ pub fn App.give_tip(edit self) {
     @tip is not none
       and not @is_sliding()
       and @game().past == before.past
+      and @game().future == before.future
       and @game().now == Position { ..before.now, is_helped: true }
   } else {
     before.now.moves == 0 or self == old self

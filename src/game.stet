@@ -51,6 +51,11 @@ pub spec fn undone(now: Position, last: Position) -> Position {
   if now.moves == 0 { last } else { Position { ..last, is_helped: now.is_helped } }
 }
 
+// Redoing a move keeps the try's help. Redoing a restart returns to the later try as it was left.
+pub spec fn redone(now: Position, next: Position) -> Position {
+  if next.moves == 0 { next } else { Position { ..next, is_helped: now.is_helped } }
+}
+
 pub type Game {
   pub readonly start: Floe,
   pub readonly now: Position,
@@ -63,9 +68,24 @@ pub type Game {
   // This is why a restart has nothing to do when no moves have been made.
   claim @now.moves > 0 or @now.floe == @start
   claim every position in @past { position.moves > 0 or position.floe == @start }
+  claim every position in @future { position.moves > 0 or position.floe == @start }
 
   claim counts_lost_moves(@now, @past.last())
   claim every i, position in @past { counts_lost_moves(position, @past.get(i - 1)) }
+  claim every i, position in @future { counts_lost_moves(position, @future.get(i + 1) else @now) }
+
+  // The past, the present and the future are one line of play.
+  claim follows(@now, @past.last())
+  claim every i, position in @past { follows(position, @past.get(i - 1)) }
+  claim every i, position in @future { follows(position, @future.get(i + 1) else @now) }
+
+// A position begins a try, or else is where its last move leads from the one before it.
+spec fn follows(position: Position, previous: Position?) -> Bool {
+  way = position.last_move else return position.moves == 0
+  previous is some(before)
+    and position.moves == before.moves + 1
+    and solver.after(before.floe, way) == position.floe
+}
 
 // A position counts one more than the one before it if it can't be won, and otherwise 0. The first
 // position is taken to be one that can.
@@ -88,6 +108,7 @@ pub fn Game.play(edit self, direction: Direction) -> Turn {
     @past == old @past + [old @now] and @now.moves == old @now.moves + 1
   }
 
+  claim if succeeds { @future.is_empty() and @now.last_move == direction }
   claim @now.is_helped == old @now.is_helped
   claim if succeeds {
     result == take_turn(old @now.floe, direction) and @now.floe == result.settled
@@ -117,6 +138,7 @@ pub fn Game.accept_help(edit self) { @now.is_helped = true }
 pub fn Game.restart(edit self) {
   claim @now.floe == old @start and @now.moves == 0 and not @now.is_helped
   claim @past == if old @now.moves > 0 { old @past + [old @now] } else { old @past }
+  claim @future.is_empty()
 
   first = Position { floe: @start, moves: 0 }
   if @now.moves > 0 { @go_to(first) } else { (@now, @future) = (first, []) }
@@ -124,7 +146,7 @@ pub fn Game.restart(edit self) {
 
 fn Game.go_to(edit self, take next: Position) {
   proved require next.moves > 0 or next.floe == @start
-  proved require counts_lost_moves(next, @now)
+  proved require counts_lost_moves(next, @now) and follows(next, @now)
 
   @past.push(replace(edit @now, next))
   @future.clear()
@@ -134,7 +156,9 @@ fn Game.go_to(edit self, take next: Position) {
 pub fn Game.undo(edit self) -> Bool {
   claim result == not (old @past).is_empty()
   claim if (old @past).last() is some(last) {
-    @past + [last] == old @past and @now == undone(old @now, last)
+    @past + [last] == old @past
+      and @now == undone(old @now, last)
+      and @future == old @future + [old @now]
   } else {
     self == old self
   }
@@ -147,6 +171,15 @@ pub fn Game.undo(edit self) -> Bool {
 
 // Returns false if there's nothing to redo.
 pub fn Game.redo(edit self) -> Bool {
+  claim result == not (old @future).is_empty()
+  claim if (old @future).last() is some(next) {
+    @future + [next] == old @future
+      and @now == redone(old @now, next)
+      and @past == old @past + [old @now]
+  } else {
+    self == old self
+  }
+
   var next = @future.pop() else return false
   if next.moves > 0 { next.is_helped = @now.is_helped }
   @past.push(replace(edit @now, next))
@@ -155,6 +188,14 @@ pub fn Game.redo(edit self) -> Bool {
 
 // Works out again the turn that led here. Returns none at the start of a try.
 pub fn Game.last_turn(self) -> Turn? {
+  claim (result is none) == (@now.moves == 0)
+  claim if result is some(turn) {
+    turn.settled == @now.floe
+      and @past.last() is some(before)
+      and @now.last_move is some(way)
+      and turn == take_turn(before.floe, way)
+  }
+
   direction = try @now.last_move
   before = @past.last() else panic("a move leaves a position to go back to")
   take_turn(before.floe, direction) catch _ { panic("that move was played from there") }
