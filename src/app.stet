@@ -1,4 +1,6 @@
 // The state of a sitting, and what the player can do to it. It knows nothing about the screen.
+part proofs/redo
+
 import ./chart { Direction }
 import ./floe { Floe, Refusal }
 import ./game { Game, Position, is_solved, redone, take_turn, undone }
