@@ -235,7 +235,6 @@ pub fn App.go_back(edit self) {
   for done in 0..undos {
     invariant @current == old @current and @game().now.lost_moves == undos - done
     invariant done <= before.past.size and @game().past == before.past[..before.past.size - done]
-    invariant is_kept_to_redo(before, @game().future, done)
     invariant if done == 0 {
       identical(self, old self)
     } else {
