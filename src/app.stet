@@ -278,11 +278,12 @@ pub fn App.give_tip(edit self) {
     @tip is not none
       and not @is_sliding()
       and @game().past == before.past
-      and @game().future == before.future
       and @game().now == Position { ..before.now, is_helped: true }
   } else {
     before.now.moves == 0 or self == old self
   }
+
+  claim @game().future == before.future
 
   if @is_won() or @game().now.lost_moves > 0 { return }
   if edit @replay is some(replay) { replay.finish() }
