@@ -16,6 +16,7 @@ it dips. You and your calf are magenta, lighter walruses are green, and the rest
 |-|-|
 | arrows, WASD or HJKL | Move or shove |
 | u, z or Backspace | Undo, as far back as you like |
+| y | Redo what you undid, one step at a time |
 | r | Start the floe again, which can be undone too |
 | t | Get a tip, which makes this try a helped one |
 | b | If the floe can't be won, go back to where it could |
@@ -49,10 +50,12 @@ and where the tilt would end up. Sleepers stay put while ● is inside the box.
 ## If you're stuck
 - **The warning.** When no series of moves can win the floe, the game says so, and how many moves b
   will take back. You can still move. Neither the warning nor b counts as help.
+- **Redo.** y steps forward again through what u or b took back, restarts included, and shows each
+  move's slides. Each floe keeps its own moves to redo, until you make a move or press r there.
 - **Tips.** t gives the first move of a shortest solution and its length, and marks that move's row
   in the gauge with `>`. Ties go north, south, west, east.
-- **Marks.** A tip makes your try "helped" until you press r, whatever you undo. A helped win marks
-  the floe `+`. A win without help replaces that with `o`, or with `*` if it's in par.
+- **Marks.** A tip makes your try "helped" until you press r, whatever you undo or redo. A helped win
+  marks the floe `+`. A win without help replaces that with `o`, or with `*` if it's in par.
 
 ## What's proved
 src/rulebook.stet states the rules above a second time, apart from the code, and the code is proved
@@ -82,17 +85,23 @@ For the actions that the keys call, in src/app.stet:
 - A move plays exactly that turn, even during a slide. A solved floe takes no move.
 - Undo brings back exactly the position before the last move or restart, and restart brings back the
   floe's first position.
+- Any number of undos that each take something back, and then as many redos, bring back the same
+  position, move count and help. Going back leaves the same positions to redo as its undos would.
+- A move or a restart leaves nothing to redo on its floe, and no other action forgets any of it.
+- A redo only goes where one move or a restart would. It starts showing that move's turn, or none
+  for a restart, and clears a refusal and a tip. With nothing to redo, it changes nothing.
 - After any move, a position counts as lost just when it can't be won, and its count is the fewest
   undos to one that isn't lost. Going back makes just those undos, and elsewhere changes nothing. A
   floe's first position never counts as lost. That it can be won is only tested.
 - Asking for a tip gives one wherever there is one, ends the slides, and makes no move. A tip is
   always right for the position being played, and the try is then helped.
-- Moving and undoing a move keep a try helped or not as it was. A restart begins an unhelped try,
-  and undoing it brings back the earlier one.
+- Making, undoing and redoing a move keep a try helped or not as it was. A restart begins an unhelped
+  try. Undoing it brings back the earlier one, and redoing it the later one as it was left.
 - Play on one floe leaves the others' positions, histories and best scores as they were. Changing
   floes or watching a slide changes none of those on any floe.
-- Only a win without help sets a best score, and that's never lost or made worse. Any win makes a
-  floe solved, for good.
+- Only a win without help sets a best score, and that's never lost or made worse. Any winning move
+  makes a floe solved, for good. A redo changes neither. That a redone win already has its mark is
+  only tested.
 - The floe that's handed to the screen goes through the turn's own shifts, one at a time and in
   order. Once they've all been shown, it's the floe that's being played. Watching again starts the
   same turn's shifts over.
@@ -117,8 +126,8 @@ they don't rule out a crash. Indexes and arithmetic there are checked at run tim
   marked. These are compared with a plain version of a sitting, after every key of a random run.
 - That each capital does what its small letter does, and Ctrl-H what Backspace does.
 - The pace of the slides, typing ahead, the rules page, resizing, and putting the terminal back.
-- That 10,000 moves and undos stay quick in the hardest position, and in a lost one. Timed by hand,
-  the slowest tip takes about 0.25 s, and the slowest move, which brings a warning, under 0.1 s.
+- That 10,000 moves, undos and redos stay quick in the hardest position, and in a lost one. Timed by
+  hand, the slowest tip takes about 0.25 s, and the slowest move, which brings a warning, under 0.1 s.
 - Reading a floe from its picture, that every floe can be solved, and that its par is the fewest
   moves. A search checks the last two.
 - That the rulebook says what this page does. The game is compared with examples, and on random
