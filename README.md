@@ -59,8 +59,8 @@ and where the tilt would end up. Sleepers stay put while ● is inside the box.
 
 ## What's proved
 src/rulebook.stet states the rules above a second time, apart from the code, and the code is proved
-to follow it. All that they share is `Slab.ground`, which is proved to give back the ground that was
-set.
+to follow it. The two share only the lookup of whether a square is ice, water or hummock, which is
+proved too.
 
 For any floe, and not only these twelve:
 - Two walruses never occupy the same ice, and a turn never loses one or changes its weight.
@@ -68,7 +68,7 @@ For any floe, and not only these twelve:
 - A move is refused just when the rules forbid it, and then the position doesn't change. Otherwise
   it shifts only the mother, her calf and a lighter neighbor in her way, each by one square.
 - After the move come just the slides and haul-outs that the rules call for, in their order, with
-  every tie settled as above. The turn lists them all, and ends on the floe that they leave.
+  ties settled as above. Nothing else happens. The move and all that follows it are one turn.
 - A slide goes on until the sleeper is blocked or falls in. A walrus who hauls out is awake for good.
 - Every turn comes to an end, without a crash. By then nobody is left who can slide, and nobody is
   left swimming while an edge is free.
@@ -77,40 +77,43 @@ For the solver, on any floe:
 - It says that a position can be won just when some series of those turns, however long, solves it.
   That includes the answers that it remembers.
 - It has a tip just when the floe is unsolved and can be won. No way is shorter than the tip's, and
-  none that's as short comes earlier in the order of ties.
+  ties go in a fixed order. That this order is north, south, west, east is only tested.
 - Following a tip leads to a tip of one move fewer, or to the win if it said one move.
-- A search never loops for ever. How much time and memory it needs isn't proved.
+
+So any answer that the solver gives is right. That it always gives one is only tested: it isn't
+proved that a search ends, or how much time and memory it needs.
 
 For the actions that the keys call, in src/app.stet:
 - A move plays exactly that turn, even during a slide. A solved floe takes no move.
 - Undo brings back exactly the position before the last move or restart, and restart brings back the
   floe's first position.
 - Any number of undos that each take something back, and then as many redos, bring back the same
-  position, move count and help. Going back leaves the same positions to redo as its undos would.
+  position and move count, helped or not as before. Going back (b) counts as that many undos.
 - A move or a restart leaves nothing to redo on its floe, and no other action forgets any of it.
-- A redo only goes where one move or a restart would. It starts showing that move's turn, or none
-  for a restart, and clears a refusal and a tip. With nothing to redo, it changes nothing.
-- After any move, a position counts as lost just when it can't be won, and its count is the fewest
-  undos to one that isn't lost. Going back makes just those undos, and elsewhere changes nothing. A
-  floe's first position never counts as lost. That it can be won is only tested.
-- Asking for a tip gives one wherever there is one, ends the slides, and makes no move. A tip is
-  always right for the position being played, and the try is then helped.
+- A redo only goes where one move or a restart would, and clears a refusal and a tip. A redone move
+  shows its slides from the start. With nothing to redo, nothing changes.
+- After any move, a position counts as lost just when it can't be won, and the warning's number is
+  the fewest undos to one that isn't lost. Going back makes just those undos, and does nothing if
+  the position isn't lost. A floe's first position never counts as lost. That it can be won is only
+  tested.
+- Wherever there's a tip, asking gives it, skips to the end of the slides, and makes no move. A tip
+  is always right for the position being played, and the try is then helped.
 - Making, undoing and redoing a move keep a try helped or not as it was. A restart begins an unhelped
   try. Undoing it brings back the earlier one, and redoing it the later one as it was left.
 - Play on one floe leaves the others' positions, histories and best scores as they were. Changing
   floes or watching a slide changes none of those on any floe.
-- Only a win without help sets a best score, and that's never lost or made worse. Any winning move
-  makes a floe solved, for good. A redo changes neither. That a redone win already has its mark is
-  only tested.
-- The floe that's handed to the screen goes through the turn's own shifts, one at a time and in
-  order. Once they've all been shown, it's the floe that's being played. Watching again starts the
-  same turn's shifts over.
+- Only a win without help sets a floe's best score, from which `o` and `*` are drawn. That score is
+  never lost or made worse. Any winning move counts the floe as solved, for good. A redo changes
+  neither. That a redone win already has its mark is only tested.
+- The screen is given a turn's slides and haul-outs one step at a time, in order, and ending on the
+  position that's being played. Watching again starts the same steps over.
 
 On the gauge's dial, the place that's worked out for a tilt is never on the floe's high side, and is
 inside the box just when the tilt is too slight for a slide. Drawing the mark there is only tested.
 
-Whenever the view is told that the window is under 80 columns or 24 rows, no key or timer changes
-anything in the game. That it's told the true size, and that play goes on afterward, is only tested.
+While the window is measured as under 80 columns or 24 rows, no key or timer changes anything in the
+game, though you can quit. That it's measured rightly, and that play goes on afterward, is only
+tested.
 
 Otherwise the proofs stop at those actions, and don't cover the keys or the drawing. Outside a turn,
 they don't rule out a crash. Indexes and arithmetic there are checked at run time.
