@@ -31,3 +31,39 @@ None of these breaks a stated rule.
   `ddduutyyws` earns only `+`. To shed the help takes r, which also forgets the moves to redo.
 - **Should pasted moves be played?** Where the terminal marks a paste as one, pasting `ddd` does
   nothing, and no message says why.
+
+## 2027-01-06, at 25a9b15 (where the review above didn't look)
+**One slight bug was found, which loses nothing.**
+
+### The bug: Alt and an arrow does nothing
+- **Input:** in a new game under tmux, press Alt and →. That sends `ESC [ 1 ; 3 C`, as xterm does.
+- **The right answer:** the mother moves east, and the title says "moves 1". NOTES.md says "Alt and a
+  key is read as Esc and then that key."
+- **What the program did:** nothing, so the title still said "moves 0". Alt and d does move her, and
+  so does Alt and → when it's sent as `ESC ESC [ C`.
+
+The owner only allowed Alt to act that way, and never asked for it, so the note may promise too much.
+
+### What was tried
+The built program was played on a pseudo-terminal, and in tmux. Nothing else went wrong.
+- Every frame of 242 turns with slides or haul-outs, on all twelve floes, as played, redone or
+  replayed. A separate model agreed on the animals, hides, tilt and story in all 1,844 frames. No
+  warning, win or forecast showed early.
+- The colors of those frames, with 16, 256 and 24-bit color. Nothing on the board had its own
+  background's color. Also starting under 26 settings of TERM, NO_COLOR and the like.
+- The pace. Each shift came within 10 ms of its time. It got its full delay after a redo, the rules
+  page or a small window, and holding y or b where they do nothing didn't hold it up.
+- Ctrl-Z in mid-slide, on the rules page, with moves to redo, and with no shell behind the game.
+  While it was suspended: resizing, `bg` and `kill`. Also starting in the background or in a pipe.
+- 150 rounds of resizing and random keys in tmux. Each left the same screen as a full redraw.
+- The special keys that terminfo lists for seven terminals, of which only the arrows made a move.
+  Also Alt with capitals, and keys typed right behind Esc.
+
+### For the owner to decide
+Neither breaks a stated rule. You asked for these two screens to stay as they are when 16 colors
+were mended.
+- **With 256 colors, should the mother stand out more?** Under TERM=xterm-256color with no COLORTERM,
+  she and her calf are `#d75f5f`, and the walruses that she can shove are `#af5f5f`. Those are two
+  close reds, where 16 colors give magenta and green.
+- **With NO_COLOR, should the sun show under a walrus?** On every floe but 1 and 4, one lies on it at
+  the start, so nothing marks the goal. With color, its square still shows yellow.
