@@ -33,9 +33,16 @@ None of these breaks a stated rule.
   nothing, and no message says why.
 
 ## 2027-01-06, at 25a9b15 (where the review above didn't look)
-**One slight bug was found, which loses nothing.**
+**Two slight bugs were found, both in reading rare keys.** Neither costs a position or a mark.
 
-### The bug: Alt and an arrow does nothing
+### Bug 1: on rxvt, the key after Shift-F11 is lost
+- **Input:** in a new game with TERM=rxvt, send `ESC [ 2 3 $`, which is rxvt's Shift-F11, and 0.7 s
+  later press d. The bytes were sent on a pseudo-terminal, and not by rxvt itself.
+- **The right answer:** "moves 1", since the game has no use for Shift-F11, and d moves east.
+- **What the program did:** it stayed at "moves 0". Shift-F12 (`ESC [ 2 4 $`) and Shift-Find
+  (`ESC [ 1 $`) lose the next key too. After a wait of 2 s, d works.
+
+### Bug 2: Alt and an arrow does nothing
 - **Input:** in a new game under tmux, press Alt and →. That sends `ESC [ 1 ; 3 C`, as xterm does.
 - **The right answer:** the mother moves east, and the title says "moves 1". NOTES.md says "Alt and a
   key is read as Esc and then that key."
