@@ -683,3 +683,18 @@ test "2,000 moves can be undone and redone" {
   expect player.press("u".repeat(2000)).contains("moves 0 ")
   expect player.press("y".repeat(2000)) == played and played.contains("moves 2000 ")
 }
+
+fn is_asking(screen: Str) -> Bool {
+  crop(screen, 0, 23, 80, 1)[0].trim_end()
+    == "Quit? Nothing is saved. Press y to quit, or n to play on."
+}
+
+test "q asks first when any floe has a mark, or anything to undo or redo" {
+  // The last two leave nothing but a mark.
+  keys = each("dq", "duq", "drq", "dnq", "dddwsQ", "dddwsuuuuurnq", "tdddwsuuuuurq")
+  var player = Player()
+  screen = player.press(keys)
+  expect not player.has_quit() and is_asking(screen)
+  _ = player.press(each("y", "Y"))
+  expect player.has_quit()
+}
