@@ -302,6 +302,17 @@ pub fn App.change_floe(edit self, step: Int) {
 
 pub fn App.is_all_solved(self) -> Bool { not @solved.has(false) }
 
+// Whether no floe has a mark, a move, or anything to undo or redo.
+pub spec fn App.is_untouched(self) -> Bool {
+  every i, game in @games {
+    not @solved[i]
+      and @best[i] is none
+      and game.now.moves == 0
+      and game.past.is_empty()
+      and game.future.is_empty()
+  }
+}
+
 // After a win, goes on to the next floe that hasn't been solved, if there is one.
 pub fn App.go_on(edit self) {
   claim terminates

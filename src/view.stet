@@ -47,19 +47,28 @@ table keys_for(direction: Direction) -> [Key; 3] {
 pub fn show(edit app: App, window: (Int, Int), palette: Palette) {
   // The game waits while it can't be seen.
   claim if window.0 < 80 or window.1 < 24 { app == old app }
+  claim never uses ui.quit except [handle_key]
 
   ui.canvas((edit frame) => draw_centered(edit frame, app, palette))
 
   // This listens in a small window too, or the first key after it's enlarged could be lost.
-  key = pressed_key()
+  if pressed_key() is some(key) { handle_key(edit app, key, window) }
+  if not is_too_small(window) and not app.is_reading_rules { show_slides(edit app) }
+}
+
+fn handle_key(edit app: App, key: Key, window: (Int, Int)) {
+  spec is_seen = window.0 >= 80 and window.1 >= 24
+
+  // While the game can be seen, it takes a yes to throw away a mark or a move.
+  claim before ui.quit() { not is_seen or (old app).is_untouched() or key == :char('y') }
+
   if key == :char('q') { ui.quit() }
   if is_too_small(window) { return }
   if key == :char('?') { app.is_reading_rules = not app.is_reading_rules }
   if app.is_reading_rules {
     if key == :escape { app.is_reading_rules = false }
   } else {
-    if key is some(pressed) { handle_game_key(edit app, pressed) }
-    show_slides(edit app)
+    handle_game_key(edit app, key)
   }
 }
 
