@@ -27,6 +27,9 @@ None.
 16. Some undos and then as many redos bring back the same position and move count. b counts as its
     undos, and a u with nothing to undo doesn't count.
 17. y never brings back a position from a line of play that was left by a move or r.
+18. While the game can be seen, q alone never throws away a mark or a move, however often it's
+    pressed.
+19. Being asked whether to quit, and saying no, leaves every floe just as it was.
 
 ## Other rules that a player would notice
 - A key that's pressed during a slide acts at once, as it would have after the slide.
@@ -39,8 +42,9 @@ None.
 - A redo never changes a floe's mark, since the win was marked when it was first played.
 - A redo takes a tip away.
 - A move key on a solved floe makes no move, so an undone restart can still be redone after it.
-- A slide waits while the rules page is open. After that, or after a window that was too small, the
-  next shift gets its full delay.
+- A slide waits while the rules page or the question about quitting is open. After either, or after
+  a window that was too small, the next shift gets its full delay.
+- A tip alone is nothing to lose, so q doesn't ask because of one.
 - A key that's pressed in a window that's too small isn't kept for later. What counts is the
   window's size when the key is read.
 - A story that's too long for its two rows drops its first events, and begins with `…`.

@@ -24,9 +24,13 @@ it dips. You and your calf are magenta, lighter walruses are green, and the rest
 | n, p | Go to the next or previous floe |
 | Enter | After a win, go to the next unsolved floe |
 | ? | Show the rules |
-| q | Quit |
+| q | Quit, after asking if there's anything to lose |
 
 A capital does the same as its small letter, and Ctrl-H does the same as Backspace.
+
+When any floe has a mark, or anything to undo or redo, q asks first, in the bottom row. Press y to
+quit, or n or Esc to play on. Until then slides wait, and the game's other keys do nothing, q among
+them. In a window that's too small q quits at once, and Ctrl-C never asks.
 
 ## The rules
 - **Moving.** Your calf follows into each square that you leave, so turning back swaps the two of

@@ -20,6 +20,7 @@ pub type App {
   pub readonly replay: Replay? = none,  // of the latest move
   pub readonly tip: Tip? = none,
   pub is_reading_rules: Bool = false,
+  pub is_confirming_quit: Bool = false,
 } where games.size == levels.size and solved.size == levels.size and best.size == levels.size
   // A replay is never left over from another position.
   claim if @replay is some(replay) { replay.turn.settled == @games[@current].now.floe }
@@ -28,6 +29,9 @@ pub type App {
   claim if @tip is some(tip) {
     is_best(@games[@current].now.floe, tip) and @games[@current].now.is_helped
   }
+
+  // Only a solved floe has a score.
+  claim every i in 0..levels.size { @best[i] is none or @solved[i] }
 
   // Play on one floe leaves the others as they were.
   claim every method {
@@ -311,6 +315,12 @@ pub spec fn App.is_untouched(self) -> Bool {
       and game.past.is_empty()
       and game.future.is_empty()
   }
+}
+
+pub fn App.has_play_to_lose(self) -> Bool {
+  claim result == not @is_untouched()
+
+  @solved.has(true) or @games.any(game => not game.past.is_empty() or not game.future.is_empty())
 }
 
 // After a win, goes on to the next floe that hasn't been solved, if there is one.

@@ -12,18 +12,19 @@ with Env = FakeEnv.new(),
   Stdout, Console = FakeStdout.new(),
   Terminal = FakeTerminal.new()
 
-test "q quits, and the terminal is put back" {
-  // If the q were lost, the program would rightly keep running.
+test "q quits, after a yes if there's play to lose, and the terminal is put back" {
+  // If a key were lost, the program would rightly keep running.
   run_as_written()
-  Stdin.after(1s, "d")
-  Stdin.after(2s, "q")
+  (opening, last_key) = each(("n", "q"), ("dq", "y"), ("dddwsQ", "Y"))
+  Stdin.after(1s, opening)
+  Stdin.after(2s, last_key)
   expect main() == 0 and Terminal.mode is :normal
   expect Stdout.out.contains("Hauling Out")
 }
 
-test "Ctrl-C isn't a success" {
+test "Ctrl-C never asks, and isn't a success" {
   run_as_written()
-  Stdin.after(1s, "\x03")
+  Stdin.after(1s, each("\x03", "d\x03", "dq\x03"))
   expect main() == 130
 }
 
@@ -43,7 +44,7 @@ test "Esc leaves the rules, even if the next key comes right behind it" {
   run_as_written()
   Stdin.after(1s, "?")
   Stdin.after(2s, "\x1bdddws")
-  Stdin.after(3s, "q")
+  Stdin.after(3s, "qy")
   expect main() == 0 and Stdout.out.contains("Your calf is in the sun!")
 }
 
@@ -51,8 +52,8 @@ test "Esc leaves the rules, even if the next key comes right behind it" {
 fn frame_after(bursts: [Text]) -> tui.Frame {
   start = Stdout.out.size
   for at, burst in bursts { Stdin.after(1s * (at + 1), burst) }
-  Stdin.after(1s * (bursts.size + 1), "q")
-  expect main() == 0
+  Stdin.after(1s * (bursts.size + 1), "\x03")  // Unlike q, this leaves the screen as it is.
+  expect main() == 130
   last_screen(start)
 }
 
@@ -101,7 +102,7 @@ test "a game that starts in a small window waits, even for keys that were typed 
   Stdin.after(1s, "n")
   resize_after(2s, 80, 24)
   Stdin.after(3s, "d")
-  Stdin.after(4s, "q")
+  Stdin.after(4s, "qy")
   expect main() == 0
   screen = last_screen().text()
   expect screen.starts_with("1. Hauling Out") and screen.contains("moves 1 ")
@@ -110,7 +111,7 @@ test "a game that starts in a small window waits, even for keys that were typed 
 test "q and Ctrl-C still quit in a window that's too small" {
   run_as_written()
   (key, status) = each(("q", 0), ("\x03", 130))
-  Stdin.after(1s, each("d", "?"))
+  Stdin.after(1s, each("d", "?", "dq"))
   resize_after(2s, 80, 23)
   Stdin.after(3s, key)
   expect main() == status and Terminal.mode is :normal
@@ -122,7 +123,7 @@ test "a key that comes at the same moment as a resize goes by the new size" {
   Stdin.after(1s, "n")
   resize_after(2s, 80, 24)
   Stdin.after(2s, "d")
-  Stdin.after(3s, "q")
+  Stdin.after(3s, "qy")
   expect main() == 0
   screen = last_screen().text()
   expect screen.starts_with("1. Hauling Out") and screen.contains("moves 1 ")
@@ -227,4 +228,13 @@ test "y still redoes after Ctrl-Z has suspended the game" {
   expect screen_after(["ddduu", "\x1a", "yy"]).contains("moves 1 ")  // as it was suspended
   left_at = Stdout.out.find_bytes("\x1b[?1049l") else panic("it never left the screen")
   expect last_screen(left_at + 1).text().contains("moves 3 ")
+}
+
+test "the question's whole row stands out, with or without color" {
+  run_as_written()
+  Env.vars["TERM"] = "xterm"
+  if each(true, false) { Env.vars["NO_COLOR"] = "1" }
+  screen = frame_after([each("dq", "d?q")])
+  expect screen.text().lines()[23].starts_with("Quit?")
+  for column in 0..80 { expect style_at(screen, column, 23).reverse }
 }

@@ -35,6 +35,8 @@ const key_help = [
   ("q", "quit"),
 ]
 
+const quit_question = "Quit? Nothing is saved. Press y to quit, or n to play on."
+
 table keys_for(direction: Direction) -> [Key; 3] {
   :north => [:up, :char('w'), :char('k')]
   :south => [:down, :char('s'), :char('j')]
@@ -53,19 +55,27 @@ pub fn show(edit app: App, window: (Int, Int), palette: Palette) {
 
   // This listens in a small window too, or the first key after it's enlarged could be lost.
   if pressed_key() is some(key) { handle_key(edit app, key, window) }
-  if not is_too_small(window) and not app.is_reading_rules { show_slides(edit app) }
+  if is_too_small(window) or app.is_reading_rules or app.is_confirming_quit { return }
+  show_slides(edit app)
 }
 
 fn handle_key(edit app: App, key: Key, window: (Int, Int)) {
   spec is_seen = window.0 >= 80 and window.1 >= 24
 
   // While the game can be seen, it takes a yes to throw away a mark or a move.
-  claim before ui.quit() { not is_seen or (old app).is_untouched() or key == :char('y') }
+  spec is_yes = old app.is_confirming_quit and key == :char('y')
+  claim before ui.quit() { not is_seen or (old app).is_untouched() or is_yes }
 
-  if key == :char('q') { ui.quit() }
-  if is_too_small(window) { return }
-  if key == :char('?') { app.is_reading_rules = not app.is_reading_rules }
-  if app.is_reading_rules {
+  if is_too_small(window) {
+    if key == :char('q') { ui.quit() }
+  } else if app.is_confirming_quit {
+    if key == :char('y') { ui.quit() }
+    if key is :char('n') | :escape { app.is_confirming_quit = false }
+  } else if key == :char('q') {
+    if app.has_play_to_lose() { app.is_confirming_quit = true } else { ui.quit() }
+  } else if key == :char('?') {
+    app.is_reading_rules = not app.is_reading_rules
+  } else if app.is_reading_rules {
     if key == :escape { app.is_reading_rules = false }
   } else {
     handle_game_key(edit app, key)
@@ -131,10 +141,14 @@ fn draw_centered(edit frame: Frame, app: App, palette: Palette) {
 
     for row, line in tui.wrap([request], frame.columns) { frame.put_row(0, row, line) }
   } else {
-    page = if app.is_reading_rules {
+    var page = if app.is_reading_rules {
       rules_page.draw((columns, rows))
     } else {
       draw_game(app, palette)
+    }
+
+    if app.is_confirming_quit {
+      page.put(0, keys_row, quit_question.pad_end(columns), Style { bold: true, reverse: true })
     }
 
     frame.put_frame((frame.columns - columns) / 2, (frame.rows - rows) / 2, page)

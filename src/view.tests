@@ -698,3 +698,65 @@ test "q asks first when any floe has a mark, or anything to undo or redo" {
   _ = player.press(each("y", "Y"))
   expect player.has_quit()
 }
+
+test "q quits at once when there's nothing to lose" {
+  var player = Player()
+  _ = player.press(each("q", "nq", "?q", "tq", "durq"))
+  expect player.has_quit()
+}
+
+test "the game's other keys do nothing while it asks, and n plays on" {
+  var player = Player()
+  before = player.press("ddduut")
+  asked = player.press("q")
+  expect player.press("qqwurtbp? \r") == asked and is_asking(asked) and asked.contains("moves 1 ")
+  expect player.press("n") == before
+  for part in ["q quit", "1. Hauling Out", "helped  moves 1 ", "Tip: go east."] {
+    expect before.contains(part)
+  }
+
+  redone = player.press("y")
+  expect redone.contains("moves 2 ") and tilt_on(redone) == "W7 S2" and not player.has_quit()
+}
+
+test "the question shows on the rules page, and Esc takes away only the question" {
+  var player = Player()
+  asked = player.press("d?q")
+  expect is_asking(asked) and crop(asked, 0, 0, 80, 23) == crop(screen_after("d?"), 0, 0, 80, 23)
+  expect player.press("\x1b") == screen_after("d?")
+  expect player.press("\x1b") == screen_after("d")
+}
+
+test "a slide waits behind the question, and then gets its full delay" {
+  var player = Player()
+  _ = player.press("nnwasq")
+  expect tilt_on(player.idle(2s)) == "E16 S6" and tilt_on(player.press("n")) == "E16 S6"
+  _ = player.idle(300ms)
+  _ = player.press("qn")
+  expect player.wait() == 400ms
+  _ = player.watch()
+  expect tilt_on(player.look()) == "E23 S6" and player.look().contains("7 slides east")
+}
+
+test "the question waits behind a window that's too small, where only q quits" {
+  var player = Player()
+  asked = player.press("dq")
+  _ = player.resize((60, 20))
+  _ = player.press("yn\x1b")
+  expect player.resize((80, 24)) == asked and not player.has_quit()
+  _ = player.resize((60, 20))
+  _ = player.press("q")
+  expect player.has_quit()
+}
+
+test "being asked and saying no changes nothing, whatever comes between" (seed: u64) {
+  set_time_limit(120s)
+  var rng = random.new(seed), player = player_in_mid_game(seed)
+  if not player.app.has_play_to_lose() { return }
+  (before, screen) = (copy player.app, player.look())
+  asked = player.press("q")
+  keys = every_key.filter(key => key is not "y" | "Y" | "n" | "N" | "\x1b" | "\x03" | "\x1a")
+  for key in keys { expect player.press(key) == asked and not player.has_quit() }
+  expect player.idle(20s) == asked and is_asking(asked)
+  expect player.press(["n", "N", "\x1b"][rng.below(3)]) == screen and player.app == before
+}
