@@ -3,7 +3,7 @@ import sockets { FakeSignals }
 import system { FakeEnv, FakeLog, FakeStdin, FakeStdout }
 import unix { FakeTerminal }
 import extra/tui { Color }
-import ./onlooker { crop, expect_16_colors_are_clear, marked_moves, style_at }
+import ./onlooker { crop, expect_16_colors_are_clear, hides_on, marked_moves, style_at }
 
 with Env = FakeEnv.new(),
   Log = FakeLog.new(),
@@ -200,11 +200,25 @@ test "with 256 colors, the board has its full range" {
   run_as_written()
   Env.vars["TERM"] = "xterm-256color"
   screen = frame_after(to_floe_9)
-  expect hides_on_floe_9(screen) == numbered([167, 167, 131, 131, 131, 236, 236])
+  expect hides_on_floe_9(screen) == numbered([162, 162, 130, 130, 130, 236, 236])
 
   // The fourth row of squares crosses the sea, and ice that dips by different amounts.
   expect List.filled_by(9, square => style_at(screen, 5 * square, 7).background)
     == numbered([23, 195, 189, 195, 189, 195, 189, 195, 23])
+}
+
+test "with 256 colors, the family's hide is 162, a lighter one 130 and a heavier one 236" {
+  run_as_written()
+  Env.vars["TERM"] = "xterm-256color"
+  hides = hides_on(frame_after([]))
+  expect hides.map(((label, _)) => label).sorted() == "2677Mm".char_list()
+  for (label, hide) in hides {
+    expect hide == :numbered(match label {
+      'M' | 'm' => 162
+      '2' => 130
+      else => 236
+    })
+  }
 }
 
 test "with NO_COLOR, there's none" {

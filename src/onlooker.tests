@@ -113,6 +113,15 @@ fn cells_of(frame: Frame) -> List<List<Cell>> {
   })
 }
 
+// Returns each animal's label and the color of its hide, on a whole screen. The calf's label is m.
+pub fn hides_on(screen: Frame) -> List<(Char, Color)> {
+  cells = cells_of(screen)
+  List
+    .filled_by(81, square => cells[2 + 2 * (square / 9)][2 + 5 * (square % 9)])
+    .filter(cell => cell.symbol is 'M' | 'm' | '1'..='9')
+    .map(cell => (cell.symbol, cell.style.background))
+}
+
 // A bright color counts as its plain one, since the Linux console has no bright backgrounds.
 fn hue(color: Color) -> Color {
   hues: List<Color> = [:black, :red, :green, :yellow, :blue, :magenta, :cyan, :white]
