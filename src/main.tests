@@ -3,7 +3,9 @@ import sockets { FakeSignals }
 import system { FakeEnv, FakeLog, FakeStdin, FakeStdout }
 import unix { FakeTerminal }
 import extra/tui { Color }
-import ./onlooker { crop, expect_16_colors_are_clear, hides_on, marked_moves, style_at }
+import ./onlooker {
+  crop, expect_16_colors_are_clear, expect_hides_are_clear, hides_on, marked_moves, style_at,
+}
 
 with Env = FakeEnv.new(),
   Log = FakeLog.new(),
@@ -219,6 +221,13 @@ test "with 256 colors, the family's hide is 162, a lighter one 130 and a heavier
       else => 236
     })
   }
+}
+
+test "with 256 colors or more, the family is pink, the lighter are brown and the rest are dark" {
+  run_as_written()
+  Env.vars["TERM"] = "xterm-256color"
+  if each(true, false) { Env.vars["COLORTERM"] = "truecolor" }
+  expect_hides_are_clear(frame_after(["n".repeat(each(0..12)), each("", "dddsdw", "waasaw")]))
 }
 
 test "with NO_COLOR, there's none" {

@@ -122,6 +122,41 @@ pub fn hides_on(screen: Frame) -> List<(Char, Color)> {
     .map(cell => (cell.symbol, cell.style.background))
 }
 
+// `screen` is what a terminal with at least 256 colors shows.
+pub fn expect_hides_are_clear(screen: Frame) {
+  hides = hides_on(screen)
+  expect hides.size > 2
+  for (label, hide) in hides {
+    name = if label is 'M' | 'm' { "pink" } else if label < '5' { "brown" } else { "dark" }
+    expect (label, color_name(hide)) == (label, name)
+  }
+}
+
+// Pink and brown lie on opposite sides of red, each by a step that's easy to see.
+fn color_name(color: Color) -> Text {
+  (red, green, blue) = red_green_blue(color)
+  step = 40
+  if red < 100 and green < 100 and blue < 100 { return "dark" }
+  if red > blue + step and blue > green + step { return "pink" }
+  if red > green + step and green > blue + step { "brown" } else { "{(red, green, blue)}" }
+}
+
+// After the first 16, xterm numbers a cube of 216 colors, and then 24 grays.
+fn red_green_blue(color: Color) -> (Int, Int, Int) {
+  match color {
+    :rgb(red, green, blue) => (Int(red), Int(green), Int(blue))
+    :numbered(number) if number >= 232 => {
+      gray = 8 + 10 * (Int(number) - 232)
+      (gray, gray, gray)
+    }
+    :numbered(number) if number >= 16 => {
+      (levels, at) = ([0, 95, 135, 175, 215, 255], Int(number) - 16)
+      (levels[at / 36], levels[at / 6 % 6], levels[at % 6])
+    }
+    else => panic("each terminal has its own {color}")
+  }
+}
+
 // A bright color counts as its plain one, since the Linux console has no bright backgrounds.
 fn hue(color: Color) -> Color {
   hues: List<Color> = [:black, :red, :green, :yellow, :blue, :magenta, :cyan, :white]
