@@ -64,3 +64,5 @@ None.
 - The mother can swim up to four squares from the center along each axis.
 - With 16 colors, nothing but a blank is drawn in the color of its own background. Hummocks and
   ripples are cyan, and sunbeams are red. The characters are the same as on any other terminal.
+- With 256 colors, the mother and her calf are color 162, and lighter walruses are 130. Everything
+  else on the board is the nearest to its full color.

@@ -30,6 +30,13 @@ pub const full_color = Palette {
   family_hide: :rgb(200, 56, 110),
 }
 
+// The nearest of 256 colors would make these two hides close reds.
+const numbered_colors = Palette {
+  ..full_color,
+  light_hide: :numbered(130),
+  family_hide: :numbered(162),
+}
+
 // The nearest of 16 colors would make many of those alike. These leave out the bright eight, which
 // the Linux console can't show as backgrounds.
 pub const sixteen_colors = Palette {
@@ -47,5 +54,9 @@ pub const sixteen_colors = Palette {
 }
 
 pub fn palette_for(support: ColorSupport) -> Palette {
-  if support is :ansi16 { sixteen_colors } else { full_color }
+  match support {
+    :ansi16 => sixteen_colors
+    :ansi256 => numbered_colors
+    :true_color | :no_color | :plain => full_color
+  }
 }
