@@ -261,3 +261,29 @@ test "the question's whole row stands out, with or without color" {
   expect screen.text().lines()[23].starts_with("Quit?")
   for column in 0..80 { expect style_at(screen, column, 23).reverse }
 }
+
+test "whoever is on the sun has a star in each bottom corner, on every terminal" {
+  run_as_written()
+  Env.vars["TERM"] = "xterm"
+  (name, value) = each(
+    ("NO_COLOR", "1"),
+    ("TERM", "xterm"),
+    ("TERM", "xterm-256color"),
+    ("COLORTERM", "truecolor"),
+  )
+  Env.vars[name] = value
+  sunbeam = style_at(frame_after([]), 20, 10)
+  for (typed, lower_row) in [
+    ("", `-/|\-`),
+    ("dddw", "*|M|*"),
+    ("dddws", "*°m°*"),
+    ("dddwsuu", `-/|\-`),
+    ("n", "*|3|*"),
+    ("p", "*|8|*"),
+  ] {
+    screen = frame_after([typed])
+    expect crop(screen.text(), 20, 10, 5, 1) == [lower_row]
+    expect style_at(screen, 20, 10) == sunbeam and style_at(screen, 24, 10) == sunbeam
+    expect crop(screen.text(), 0, 1, 45, 18).join("").count("*") == lower_row.count("*")
+  }
+}
