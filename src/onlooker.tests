@@ -87,6 +87,11 @@ fn trail_for(floe: Floe, shifts: [Shift], spot: Spot) -> Char? {
   if last.cause is :slide(way) { arrow_for(way) } else { '≈' }
 }
 
+// The sun shows by its beams, or by a star on each side of whoever hides them.
+fn looks_sunny(top: Str, bottom: Str) -> Bool {
+  top == `-\|/-` or (bottom.starts_with("*") and bottom.ends_with("*"))
+}
+
 // North is up and east is to the right. `shifts` are those of the last turn that have been shown.
 pub fn expect_board_shows(board: Str, floe: Floe, shifts: [Shift]) {
   lines = board.lines().map(line => line.pad_end(45).char_list())
@@ -98,6 +103,9 @@ pub fn expect_board_shows(board: Str, floe: Floe, shifts: [Shift]) {
 
       spot = Spot { east: column - 4, south: row - 4 }
       expect (spot, read_square(halves[0], halves[1])) == (spot, word_for(floe, spot))
+      is_sun = row == 4 and column == 4 and floe.slab.ground(spot) is :ice
+      expect (spot, looks_sunny(halves[0], halves[1])) == (spot, is_sun)
+      expect is_sun or not halves.join("").contains("*")
       middle = lines[2 * row + 1][5 * column + 2]
       trail: Char? = if middle is '↑' | '↓' | '←' | '→' | '≈' { middle } else { none }
       expect (spot, trail) == (spot, trail_for(floe, shifts, spot))
