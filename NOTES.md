@@ -30,6 +30,7 @@ None.
 18. While the game can be seen, q alone never throws away a mark or a move, however often it's
     pressed.
 19. Being asked whether to quit, and saying no, leaves every floe just as it was.
+20. The player can always tell which square is the sun, with or without color.
 
 ## Other rules that a player would notice
 - A key that's pressed during a slide acts at once, as it would have after the slide.
@@ -66,3 +67,4 @@ None.
   ripples are cyan, and sunbeams are red. The characters are the same as on any other terminal.
 - With 256 colors, the mother and her calf are color 162, and lighter walruses are 130. Everything
   else on the board is the nearest to its full color.
+- The stars beside whoever is on the sun have the sunbeams' color.

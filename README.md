@@ -12,6 +12,7 @@ It respects `NO_COLOR`, and saves nothing.
 With only 16 colors, the sea is blue, the sun's square is yellow and other ice is white, however far
 it dips. You and your calf are magenta, lighter walruses are green, and the rest are black.
 With 256 colors or more, you and your calf are pink, lighter walruses are brown, and the rest are dark.
+On every terminal, whoever is on the sun has a `*` in each bottom corner of the square, as in `*|3|*`.
 
 | Key | What it does |
 |-|-|

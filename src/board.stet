@@ -134,7 +134,7 @@ fn draw_company(edit frame: Frame, palette: Palette, floe: Floe, spot: Spot) {
   }
 }
 
-// In the water, waves hide them.
+// In the water, waves hide them. On the sun stars do, so that it shows without color too.
 fn draw_flanks(
   edit frame: Frame,
   palette: Palette,
@@ -143,9 +143,11 @@ fn draw_flanks(
   flanks: Str,
   outline: Style,
 ) {
-  if floe.slab.is_ice(spot) {
-    put(edit frame, spot, 0, 1, flanks, outline)
-  } else {
+  if not floe.slab.is_ice(spot) {
     put(edit frame, spot, 0, 1, "≈   ≈", Style { color: palette.ivory, background: palette.sea })
+  } else if spot == center {
+    put(edit frame, spot, 0, 1, "*   *", Style { ..outline, color: palette.sunbeam })
+  } else {
+    put(edit frame, spot, 0, 1, flanks, outline)
   }
 }
