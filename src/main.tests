@@ -287,3 +287,14 @@ test "whoever is on the sun has a star in each bottom corner, on every terminal"
     expect crop(screen.text(), 0, 1, 45, 18).join("").count("*") == lower_row.count("*")
   }
 }
+
+test "Alt and an arrow moves, and closes the rules first" {
+  run_as_written()
+  screen = screen_after([each("", "?"), "\x1b[1;3C"])
+  expect screen.contains("moves 1 ") and screen.contains("● W10  S1")
+}
+
+test "an arrow with Shift or Ctrl does nothing" {
+  run_as_written()
+  expect screen_after([each("\x1b[1;2C", "\x1b[1;5C")]).contains("moves 0 ")
+}
