@@ -348,6 +348,38 @@ test "no other Ctrl key acts as its letter" {
   }
 }
 
+// How xterm sends each arrow, editing key and function key. It numbers Shift 2, Alt 3 and Ctrl 5.
+fn special_keys(modifier: Int) -> List<Text> {
+  numbers = [2, 3, 5, 6, 15, 17, 18, 19, 20, 21, 23, 24]
+  "ABCDHFPQRS".chars.map(letter => "\x1b[1;{modifier}{letter}")
+    + numbers.map(number => "\x1b[{number};{modifier}~")
+}
+
+test "Alt and any key does just what Esc and then that key does" (seed: u64) {
+  set_time_limit(120s)
+  size = if seed % 4 == 3 { (60, 20) } else { (80, 24) }
+  opening = ["", "?", "q"][Int(seed % 3)]
+  plain_keys = special_keys(1)
+  for at, with_alt in special_keys(3) {
+    expect after_key(seed, size, "{opening}{with_alt}")
+      == after_key(seed, size, "{opening}\x1b{plain_keys[at]}")
+  }
+
+  for (arrow, letter) in [("A", "w"), ("B", "s"), ("C", "d"), ("D", "a")] {
+    expect after_key(seed, size, "{opening}\x1b[1;3{arrow}")
+      == after_key(seed, size, "{opening}\x1b{letter}")
+  }
+}
+
+test "with Shift or Ctrl, no arrow or other special key does anything, even along with Alt" {
+  var player = Player()
+  screen = player.press(each("d", "d?", "dq"))
+  before = copy player.app
+  for key in special_keys(each(2, 4, 5, 6, 7, 8)) {
+    expect player.press(key) == screen and player.app == before and not player.has_quit()
+  }
+}
+
 // The two rows below the story.
 fn message_on(screen: Str) -> List<Text> { crop(screen, 0, 21, 80, 2).map(row => "{row.trim()}") }
 
