@@ -28,7 +28,9 @@ On every terminal, whoever is on the sun has a `*` in each bottom corner of the 
 | ? | Show the rules |
 | q | Quit, after asking if there's anything to lose |
 
-A capital does the same as its small letter, and Ctrl-H does the same as Backspace.
+A capital does the same as its small letter, and Ctrl-H does the same as Backspace. Alt and a key is
+read as Esc and then that key, so Alt and an arrow does just what Alt and that direction's letter
+does. An arrow with Shift or Ctrl does nothing.
 
 When any floe has a mark, or anything to undo or redo, q asks first, in the bottom row. Press y to
 quit, or n or Esc to play on. Until then slides wait, and the game's other keys do nothing, q among

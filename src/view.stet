@@ -54,7 +54,7 @@ pub fn show(edit app: App, window: (Int, Int), palette: Palette) {
   ui.canvas((edit frame) => draw_centered(edit frame, app, palette))
 
   // This listens in a small window too, or the first key after it's enlarged could be lost.
-  if pressed_key() is some(key) { handle_key(edit app, key, window) }
+  for key in pressed_keys() { handle_key(edit app, key, window) }
   if is_too_small(window) or app.is_reading_rules or app.is_confirming_quit { return }
   show_slides(edit app)
 }
@@ -83,23 +83,26 @@ fn handle_key(edit app: App, key: Key, window: (Int, Int)) {
 }
 
 // Returns each key once. Those such as Ctrl-C are left to the event loop.
-fn pressed_key() -> Key? {
-  var pressed: Key? = none
+fn pressed_keys() -> List<Key> {
+  var pressed = List<Key>()
   ui.on_event(event => {
-    pressed = key_of(event)
-    pressed is not none
+    pressed = keys_of(event)
+    not pressed.is_empty()
   })
 
   pressed
 }
 
 // Keys that mean the same are made one here, so the rest of the view knows only small letters.
-fn key_of(event: Event) -> Key? {
+fn keys_of(event: Event) -> List<Key> {
   match event {
-    :key(:char(typed), :plain) => :char(typed.lower_ascii())
-    :key(:char('h'), :ctrl) => :backspace  // as some terminals send it
-    :key(key, :plain) => key
-    else => none
+    :key(:char(typed), :plain) => [:char(typed.lower_ascii())]
+    :key(:char('h'), :ctrl) => [:backspace]  // as some terminals send it
+    :key(key, :plain) => [key]
+
+    // Alt and a letter arrives as Esc and that letter, but Alt and an arrow may be one event.
+    :key(key, :alt) => [Key.escape] + keys_of(:key(key, :plain))
+    else => []
   }
 }
 
