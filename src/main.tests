@@ -298,3 +298,18 @@ test "an arrow with Shift or Ctrl does nothing" {
   run_as_written()
   expect screen_after([each("\x1b[1;2C", "\x1b[1;5C")]).contains("moves 0 ")
 }
+
+test "on rxvt, the key after Shift-F11, Shift-F12 or Shift-Find isn't lost" {
+  run_as_written()
+  Env.vars["TERM"] = "rxvt"
+  Stdin.after(1s, each("\x1b[23$", "\x1b[24$", "\x1b[1$"))
+  Stdin.after(1s + each(0s, 700ms), "d")
+  Stdin.after(4s, "\x03")
+  expect main() == 130 and last_screen().text().contains("moves 1 ")
+}
+
+test "a terminal's reply that ends in y redoes nothing" {
+  run_as_written()
+  Env.vars["TERM"] = "rxvt"
+  expect screen_after(["ddduu", "\x1b[4;2$y"]).contains("moves 1 ")
+}
