@@ -1,4 +1,5 @@
 // These tests run the real main on a fake terminal. Time is simulated, so waiting takes no time.
+import random
 import sockets { FakeSignals }
 import system { FakeEnv, FakeLog, FakeStdin, FakeStdout }
 import unix { FakeTerminal }
@@ -312,4 +313,32 @@ test "a terminal's reply that ends in y redoes nothing" {
   run_as_written()
   Env.vars["TERM"] = "rxvt"
   expect screen_after(["ddduu", "\x1b[4;2$y"]).contains("moves 1 ")
+}
+
+// The editing and function keys that terminfo lists for rxvt, and its arrows with Shift or Ctrl.
+// A sequence ends in ~ for the key alone, ^ with Ctrl, @ with Ctrl and Shift, and $ with Shift.
+fn spare_rxvt_keys() -> List<Text> {
+  var spare = List<Text>()
+  for number in 1..=34 {
+    if number is 9 | 10 | 16 | 22 | 27 | 30 { continue }
+    endings = if number is 1..=8 | 23 | 24 { "~^@$" } else { "~^" }
+    for ending in endings.chars { spare.push("\x1b[{number}{ending}") }
+  }
+
+  spare + "abcd".char_list().flat_map(arrow => ["\x1b[{arrow}", "\x1bO{arrow}"])
+}
+
+test "rxvt's spare keys change nothing, wherever they come among others" (seed: u64) {
+  run_as_written()
+  set_time_limit(120s)
+  Env.vars["TERM"] = "rxvt"
+  var rng = random.new(seed), spare = spare_rxvt_keys()
+  rng.shuffle(edit spare)
+
+  // Esc, O and A would make an arrow if they came together.
+  choices: List<Text> = ["w", "a", "s", "d", "d", "u", "y", "?", "\x1b", "O", "A", "\x1b[C"]
+  typed = spare.map(_ => choices[rng.below(choices.size)])
+  mixed = List.filled_by(spare.size, at => spare[at] + typed[at]).join("")
+  pause: List<Text> = List.filled(10, "")  // The slides end while it waits.
+  expect screen_after([mixed] + pause) == screen_after(typed + pause)
 }
