@@ -32,6 +32,10 @@ A capital does the same as its small letter, and Ctrl-H does the same as Backspa
 read as Esc and then that key, so Alt and an arrow does just what Alt and that direction's letter
 does. An arrow with Shift or Ctrl does nothing.
 
+rxvt's Shift-F11 (`ESC [ 2 3 $`), Shift-F12 (`ESC [ 2 4 $`) and Shift-Find (`ESC [ 1 $`) could also
+begin a terminal's reply. Each is a whole key that does nothing, but only when it arrives in one
+piece. If it's split on the way, as over a slow link, the next key may be lost.
+
 When any floe has a mark, or anything to undo or redo, q asks first, in the bottom row. Press y to
 quit, or n or Esc to play on. Until then slides wait, and the game's other keys do nothing, q among
 them. In a window that's too small q quits at once, and Ctrl-C never asks.

@@ -7,6 +7,7 @@ import screen_io { ScreenIo }
 import terminal
 import extra/term_ui as ui
 import ./app { App }
+import ./keyboard { RxvtKeys }
 import ./palette { palette_for }
 import ./view
 
@@ -21,14 +22,16 @@ fn run_on_screen(edit app: App) -> ui.Ending {
   (ending, received) = terminal.full_screen(time_to_stop, screen => with ScreenIo = screen.io() {
     palette = palette_for(ScreenIo.palette())
 
-    // `ui.run` would copy the whole undo history at each key.
-    ui.run_without_undo(
-      // With Alt in use, Esc and a key right behind it would be read as one.
-      ui.Options { uses_mouse: false, uses_alt: false },
-      (edit provider) => with ui.View = edit provider {
-        view.show(edit app, screen.size(), palette)
-      },
-    )
+    with ScreenIo = RxvtKeys {} {
+      // `ui.run` would copy the whole undo history at each key.
+      ui.run_without_undo(
+        // With Alt in use, Esc and a key right behind it would be read as one.
+        ui.Options { uses_mouse: false, uses_alt: false },
+        (edit provider) => with ui.View = edit provider {
+          view.show(edit app, screen.size(), palette)
+        },
+      )
+    }
   })
 
   // If a signal stopped the program, it exits by that signal once main has returned.
