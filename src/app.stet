@@ -323,6 +323,8 @@ pub fn App.has_play_to_lose(self) -> Bool {
   @solved.has(true) or @games.any(game => not game.past.is_empty() or not game.future.is_empty())
 }
 
+pub spec fn App.without_question(self) -> App { App { ..self, is_confirming_quit: false } }
+
 // After a win, goes on to the next floe that hasn't been solved, if there is one.
 pub fn App.go_on(edit self) {
   claim terminates

@@ -66,6 +66,16 @@ fn handle_key(edit app: App, key: Key, window: (Int, Int)) {
   spec is_yes = old app.is_confirming_quit and key == :char('y')
   claim before ui.quit() { not is_seen or (old app).is_untouched() or is_yes }
 
+  // Asking changes nothing else, and nor does any key while the question is open.
+  claim if key == :char('q') or old app.is_confirming_quit {
+    app.without_question() == (old app).without_question()
+  }
+
+  // A no takes the question away, and no other key does.
+  claim if is_seen and old app.is_confirming_quit {
+    app.is_confirming_quit == (key is not :char('n') | :escape)
+  }
+
   if is_too_small(window) {
     if key == :char('q') { ui.quit() }
   } else if app.is_confirming_quit {
