@@ -11,8 +11,8 @@ It respects `NO_COLOR`, and saves nothing.
 
 With only 16 colors, the sea is blue, the sun's square is yellow and other ice is white, however far
 it dips. You and your calf are magenta, lighter walruses are green, and the rest are black.
-With 256 colors or more, you and your calf are pink, lighter walruses are brown, and the rest are dark.
-On every terminal, whoever is on the sun has a `*` in each bottom corner of the square, as in `*|3|*`.
+With 256 colors or more, the two of you are pink, lighter walruses are brown, and the rest are dark.
+On every terminal, whoever is on the sun has a `*` in each bottom corner of the square: `*|3|*`.
 
 | Key | What it does |
 |-|-|
@@ -34,7 +34,8 @@ does. An arrow with Shift or Ctrl does nothing.
 
 rxvt's Shift-F11 (`ESC [ 2 3 $`), Shift-F12 (`ESC [ 2 4 $`) and Shift-Find (`ESC [ 1 $`) could also
 begin a terminal's reply. Each is a whole key that does nothing, but only when it arrives in one
-piece. If it's split on the way, as over a slow link, the next key may be lost.
+piece. If it's split on the way, as by a slow link or behind thousands of keys that were typed
+ahead, the next key may be lost.
 
 When any floe has a mark, or anything to undo or redo, q asks first, in the bottom row. Press y to
 quit, or n or Esc to play on. Until then slides wait, and the game's other keys do nothing, q among
@@ -127,19 +128,31 @@ While the window is measured as under 80 columns or 24 rows, no key or timer cha
 game, though you can quit. That it's measured rightly, and that play goes on afterward, is only
 tested.
 
+For quitting, in a window that's measured as large enough:
+- While any floe has a mark, or anything to undo or redo, none of the game's keys quits but a y that
+  answers the question. Ctrl-C isn't one of the game's keys.
+- Pressing q changes nothing but whether the question is open, and nor does any key while it is open.
+  n or Esc takes it away, and no other key does.
+
+That q does ask or quit, that y does quit, that the question is drawn and that slides wait behind it
+are only tested.
+
 Otherwise the proofs stop at those actions, and don't cover the keys or the drawing. Outside a turn,
 they don't rule out a crash. Indexes and arithmetic there are checked at run time.
 
 ## What's only tested
 - The screen. Tests read every square of the board, the dial and the gauge's table back from what's
   drawn, and compare them with the position, on random floes and all through these twelve. That
-  includes the forecast, which the gauge gets by playing the turn on a copy.
+  includes the forecast, which the gauge gets by playing the turn on a copy. They also check that the
+  sun's square, and no other, can be told as the sun by its characters alone.
 - The colors. With 16, tests read every square's ground and hide back, and check that no character
-  has its background's color. With more, they only check the hides, the sea and the ice's shading.
+  has its background's color. With more, they only check the hides, the sea, the ice's shading and
+  the stars.
 - Which action each key calls, which unsolved floe Enter picks, the title row, the story and the
   messages. That includes the marks, when a warning or tip shows, and which row of the gauge is
   marked. These are compared with a plain version of a sitting, after every key of a random run.
-- That each capital does what its small letter does, and Ctrl-H what Backspace does.
+- Reading keys from the terminal's bytes: that each capital does what its small letter does, Ctrl-H
+  what Backspace does, and Alt what Esc does, and that rxvt's special keys don't cost the next one.
 - The pace of the slides, typing ahead, the rules page, resizing, and putting the terminal back.
 - That 10,000 moves, undos and redos stay quick in the hardest position, and in a lost one. Timed by
   hand, the slowest tip takes about 0.25 s, and the slowest move, which brings a warning, under 0.1 s.
