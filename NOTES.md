@@ -37,7 +37,7 @@ None.
 - Alt and a key is read as Esc and then that key. So it first takes away the question about
   quitting, or else closes the rules page. An arrow with Alt and also Shift or Ctrl does nothing.
 - rxvt's Shift-F11, Shift-F12 and Shift-Find are whole keys whatever TERM says, so what follows one
-  is read as typing. Any other reply from the terminal, such as `ESC [ 4 ; 2 $ y`, does nothing.
+  is read as typing. A reply that only looks like them, such as `ESC [ 4 ; 2 $ y`, does nothing.
 - A solved floe takes no more moves, until an undo or a restart.
 - Each floe keeps its position and its undo history while another is played.
 - Space has nothing to show again after an undo, a restart or a change of floe.
