@@ -322,8 +322,7 @@ test "Ctrl-H undoes, and doesn't move west" {
 fn after_key(seed: u64, size: (Int, Int), key: Str) -> (App, Bool, Text) {
   var player = player_in_mid_game(seed)
   _ = player.resize(size)
-  screen = player.press(key)
-  (player.app, player.has_quit(), screen)
+  after_pressing(player, key)
 }
 
 test "a capital does just what its small letter does, and Ctrl-H what Backspace does" (seed: u64) {
@@ -355,19 +354,24 @@ fn special_keys(modifier: Int) -> List<Text> {
     + numbers.map(number => "\x1b[{number};{modifier}~")
 }
 
+fn after_pressing(take player: Player, keys: Str) -> (App, Bool, Text) {
+  var pressed = player
+  screen = pressed.press(keys)
+  (pressed.app, pressed.has_quit(), screen)
+}
+
 test "Alt and any key does just what Esc and then that key does" (seed: u64) {
   set_time_limit(120s)
-  size = if seed % 4 == 3 { (60, 20) } else { (80, 24) }
-  opening = ["", "?", "q"][Int(seed % 3)]
+  var player = player_in_mid_game(seed)
+  _ = player.press(["", "?", "q"][Int(seed % 3)])
+  if seed % 4 == 3 { _ = player.resize((60, 20)) }
   plain_keys = special_keys(1)
   for at, with_alt in special_keys(3) {
-    expect after_key(seed, size, "{opening}{with_alt}")
-      == after_key(seed, size, "{opening}\x1b{plain_keys[at]}")
+    expect after_pressing(player, with_alt) == after_pressing(player, "\x1b{plain_keys[at]}")
   }
 
   for (arrow, letter) in [("A", "w"), ("B", "s"), ("C", "d"), ("D", "a")] {
-    expect after_key(seed, size, "{opening}\x1b[1;3{arrow}")
-      == after_key(seed, size, "{opening}\x1b{letter}")
+    expect after_pressing(player, "\x1b[1;3{arrow}") == after_pressing(player, "\x1b{letter}")
   }
 }
 
