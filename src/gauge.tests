@@ -1,10 +1,10 @@
-import ./onlooker { crop, expect_gauge_shows }
+import ./onlooker { crop, expect_gauge_shows, squeezed }
 import ./picture
 import ./samples { random_positions }
 
 // Returns the gauge's lines for a floe, with runs of spaces made single.
 fn lines_for(drawing: Str, grip: Grip) -> List<Text> {
-  draw(picture.read(drawing, grip), true).text().lines().map(line => line.words().list().join(" "))
+  draw(picture.read(drawing, grip), true).text().lines().map(line => squeezed(line))
 }
 
 test "the table gives the tilt now, and after each move" {

@@ -15,6 +15,14 @@ pub fn crop(screen: Str, left: Size, top: Size, width: Size, height: Size) -> Li
   })
 }
 
+// Returns the words of a text, with one space between each and the next.
+pub fn squeezed(text: Str) -> Text { text.words().list().join(" ") }
+
+// Returns the words in a rectangle of the screen, as one line.
+pub fn words_in(screen: Str, left: Size, top: Size, width: Size, height: Size) -> Text {
+  squeezed(crop(screen, left, top, width, height).join(" "))
+}
+
 pub fn style_at(frame: Frame, column: Int, row: Int) -> Style {
   var end = 0
   for run in frame.runs()[row] {
@@ -23,6 +31,39 @@ pub fn style_at(frame: Frame, column: Int, row: Int) -> Style {
   }
 
   panic("nothing is drawn there")
+}
+
+// The title row, from the floes' marks on.
+pub fn score_on(screen: Str) -> Text { words_in(screen, 33, 0, 47, 1) }
+
+// The gauge's reading of the tilt now, as in "W10 S1".
+pub fn tilt_on(screen: Str) -> Text { words_in(screen, 49, 14, 9, 1) }
+
+// The title's move count and the gauge's tilt, as in "moves 1 W10 S1".
+pub fn progress_on(screen: Str) -> Text {
+  title = screen.lines()[0].words().list()
+  "{title.last_items(4)[..2].join(" ")} {tilt_on(screen)}"
+}
+
+// Returns the arrows of the gauge's rows that are pointed at, on a whole screen.
+pub fn marked_moves(screen: Str) -> Text {
+  crop(screen, 46, 15, 2, 4).filter(row => row.starts_with(">")).join("").replace(">", "")
+}
+
+// The events that are told in the two rows below the board.
+pub fn story_on(screen: Str) -> List<Text> {
+  story = screen.lines()[19..21].join(" ")
+  if story.is_blank() { [] } else { story.trim_end().split_text(" › ").map(event => "{event}") }
+}
+
+// The two rows below the story.
+pub fn message_on(screen: Str) -> List<Text> {
+  crop(screen, 0, 21, 80, 2).map(row => "{row.trim()}")
+}
+
+pub fn is_asking(screen: Str) -> Bool {
+  crop(screen, 0, 23, 80, 1)[0].trim_end()
+    == "Quit? Nothing is saved. Press y to quit, or n to play on."
 }
 
 // Returns a picture's word for a square. A swimmer is as in "3~", or "3~+2" if two more share its
@@ -276,11 +317,6 @@ pub fn expect_gauge_shows(gauge: Str, floe: Floe, shows_moves: Bool) {
   } else {
     expect marks.size == 1 and crop(gauge, 0, 14, 33, 4).all(line => line.is_blank())
   }
-}
-
-// Returns the arrows of the gauge's rows that are pointed at, on a whole screen.
-pub fn marked_moves(screen: Str) -> Text {
-  crop(screen, 46, 15, 2, 4).filter(row => row.starts_with(">")).join("").replace(">", "")
 }
 
 fn expect_forecast(gauge: Str, floe: Floe, direction: Direction, row: Size) {

@@ -65,9 +65,3 @@ fn draw_sections(edit frame: Frame, edit row: Int, sections: [(Str, Text)]) {
     }
   }
 }
-
-test "every section is on the page in full, at 80 by 24" {
-  page = draw((80, 24)).text().words().list().join(" ")
-  sections = (rules[..] + aids[..]).map(((heading, text)) => "{heading} {text}").join(" ")
-  expect page == "Room on the Floe {sections} Press ? or Esc to go back."
-}

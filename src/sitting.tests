@@ -6,7 +6,7 @@ import ./chart { Direction }
 import ./floe { Floe, Refusal, Shift }
 import ./game { Turn, is_solved, take_turn }
 import ./levels { levels }
-import ./onlooker { crop, expect_board_shows, expect_gauge_shows, marked_moves, style_at }
+import ./onlooker { crop, expect_board_shows, expect_gauge_shows, marked_moves, style_at, words_in }
 import ./player { Player }
 import ./plain_solver { solve }
 
@@ -224,15 +224,12 @@ fn excuse(reason: Refusal) -> Text {
   }
 }
 
-fn words_of(lines: [Text]) -> Text { lines.join(" ").words().list().join(" ") }
-
 fn Sitting.expect_on_screen(self, edit player: Player) {
   frame = player.frame()
   screen = frame.text()
   level = levels[@current]
   score = "{if @is_helped() { "helped " } else { "" }}moves {@moves().size} par {level.par}"
-  expect words_of(crop(screen, 0, 0, 80, 1))
-    == "{@current + 1}. {level.name} {@marks.join("")} {score}"
+  expect words_in(screen, 0, 0, 80, 1) == "{@current + 1}. {level.name} {@marks.join("")} {score}"
   for index in 0..12 {
     expect style_at(frame, 33 + index, 0).reverse == (index == @current)
   }
@@ -247,8 +244,8 @@ fn Sitting.expect_on_screen(self, edit player: Player) {
     expect runs[15 + row].any(run => run.style.reverse) == (@advised() == way)
   }
 
-  expect_story_tells(words_of(crop(screen, 0, 19, 80, 2)), @story())
-  expect words_of(crop(screen, 0, 21, 80, 2)) == @message()
+  expect_story_tells(words_in(screen, 0, 19, 80, 2), @story())
+  expect words_in(screen, 0, 21, 80, 2) == @message()
 }
 
 fn press(edit player: Player, edit sitting: Sitting, key: Str) {

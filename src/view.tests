@@ -1,5 +1,7 @@
 import random
-import ./onlooker { crop, marked_moves }
+import ./onlooker {
+  crop, is_asking, marked_moves, message_on, progress_on, score_on, story_on, tilt_on,
+}
 import ./player { Player }
 import ./plain_solver { solve }
 
@@ -86,8 +88,7 @@ test "slides are shown one square at a time, and told in order" {
   var player = Player()
   _ = player.press(avalanche)
   screens = player.watch()
-  story = screens[screens.size - 1].lines()[story_row..message_row].join(" ")
-  expect story.split_text(" › ").list() == [
+  expect story_on(screens[screens.size - 1]) == [
     "2 is shoved east, splash!",
     "2 hauls out",
     "9 slides east, splash!",
@@ -201,8 +202,7 @@ test "a swimmer who is shoved onto a waiting one doesn't make it vanish" {
 
 test "a story that's too long says that its start is gone, and begins with a whole event" {
   // The first step north on the seventh floe sets off ten events.
-  story = screen_after("nnnnnnw").lines()[story_row..message_row].join(" ")
-  expect story.split_text(" › ").list() == [
+  expect story_on(screen_after("nnnnnnw")) == [
     "…",
     "3 hauls out",
     "4 slides east, splash!",
@@ -215,9 +215,6 @@ test "a story that's too long says that its start is gone, and begins with a who
     "3 slides east",
   ]
 }
-
-// Returns the gauge's reading of the tilt now, as in "W10 S1".
-fn tilt_on(screen: Str) -> Text { crop(screen, 49, 14, 9, 1)[0].words().list().join(" ") }
 
 test "keys do nothing while the window is too small, and aren't kept for later" {
   var player = Player()
@@ -238,7 +235,7 @@ test "a slide waits while the window is too small, and then goes on" {
   expect player.resize((80, 24)) == before and tilt_on(before) == "E15 S2"
 
   screens = player.watch()
-  expect screens[1].lines()[story_row].starts_with("3 slides east")
+  expect story_on(screens[1])[0].starts_with("3 slides east")
   last = screens[screens.size - 1]
   expect tilt_on(last) == "E60 S8" and last.contains("moves 1 ")
 }
@@ -384,9 +381,6 @@ test "with Shift or Ctrl, no arrow or other special key does anything, even alon
   }
 }
 
-// The two rows below the story.
-fn message_on(screen: Str) -> List<Text> { crop(screen, 0, 21, 80, 2).map(row => "{row.trim()}") }
-
 fn warning(moves: Str) -> Text {
   "This floe can't be won from here. Press b to go back {moves}."
 }
@@ -526,10 +520,7 @@ test "answers are exact even when a win is far away" {
   expect player.press("t").contains("Tip: go west. 61 moves to the sun.")
 }
 
-// The title row, from the floes' marks on.
-fn score_after(keys: Str) -> Text {
-  crop(screen_after(keys), 33, 0, 47, 1)[0].words().list().join(" ")
-}
+fn score_after(keys: Str) -> Text { score_on(screen_after(keys)) }
 
 test "a helped win earns a +, which a win alone replaces" {
   expect score_after("t") == "············ helped moves 0 par 5"
@@ -582,12 +573,7 @@ test "the rules page explains t, b and the three marks" {
   }
 }
 
-// The title's move count and the gauge's tilt, as in "moves 1 W10 S1".
-fn progress_after(keys: Str) -> Text {
-  screen = screen_after(keys)
-  title = screen.lines()[0].words().list()
-  "{title.last_items(4)[..2].join(" ")} {tilt_on(screen)}"
-}
+fn progress_after(keys: Str) -> Text { progress_on(screen_after(keys)) }
 
 test "y goes forward as far as the player had got, and u undoes it again" {
   expect screen_after("y") == screen_after("")
@@ -661,7 +647,7 @@ test "a redone move shows its slides and story as it first did, and Space replay
   expect tilt_on(player.press("uy")) == "E16 S6"
   expect player.watch() == first_time
   expect tilt_on(player.look()) == "E23 S6"
-  expect player.look().lines()[story_row].trim() == "7 slides east"
+  expect story_on(player.look()) == ["7 slides east"]
   _ = player.press(" ")
   expect player.watch() == first_time
 }
@@ -718,11 +704,6 @@ test "2,000 moves can be undone and redone" {
   played = player.press("ws".repeat(1000))
   expect player.press("u".repeat(2000)).contains("moves 0 ")
   expect player.press("y".repeat(2000)) == played and played.contains("moves 2000 ")
-}
-
-fn is_asking(screen: Str) -> Bool {
-  crop(screen, 0, 23, 80, 1)[0].trim_end()
-    == "Quit? Nothing is saved. Press y to quit, or n to play on."
 }
 
 test "q asks first when any floe has a mark, or anything to undo or redo" {
