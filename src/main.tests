@@ -4,6 +4,7 @@ import sockets { FakeSignals }
 import system { FakeEnv, FakeLog, FakeStdin, FakeStdout }
 import unix { FakeTerminal }
 import extra/tui { Color }
+import ./keystrokes { to_floe }
 import ./onlooker {
   crop, expect_16_colors_are_clear, expect_hides_are_clear, hides_on, marked_moves, style_at,
 }
@@ -141,8 +142,6 @@ test "Q quits, even from the rules in a window that's too small" {
   expect main() == 0 and Terminal.mode is :normal
 }
 
-const to_floe_9: List<Text> = ["nnnnnnnn"]
-
 // On the ninth floe, these are the mother, her calf, a 2, a 3, a 4, the 6 and a 9.
 fn hides_on_floe_9(screen: tui.Frame) -> List<Color> {
   places: List<(Int, Int)> = [(7, 6), (2, 6), (17, 6), (37, 8), (22, 10), (17, 8), (32, 6)]
@@ -154,7 +153,7 @@ fn hides_on_floe_9(screen: tui.Frame) -> List<Color> {
 test "with 16 colors, the sea is blue, the ice is white and there are three hides" {
   run_as_written()
   Env.vars["TERM"] = each("xterm", "screen", "linux")
-  screen = frame_after(to_floe_9)
+  screen = frame_after([to_floe(9)])
   ripple = style_at(screen, 1, 1)
   expect ripple.background == :blue and ripple.color != :blue
   expect style_at(screen, 22, 6).background == :white
@@ -177,7 +176,7 @@ test "with 16 colors, the sunbeams show on their yellow square" {
 test "with 16 colors, low ice is still white, and trails and alarms show" {
   run_as_written()
   Env.vars["TERM"] = "xterm"
-  screen = frame_after(["nnnnnnw"] + List.filled(10, ""))  // The slides end while it waits.
+  screen = frame_after(["{to_floe(7)}w"] + List.filled(10, ""))  // The slides end while it waits.
   expect screen.text().contains("E60  S8")
   for (column, row, mark) in [(32, 6, "→"), (39, 7, "!"), (39, 11, "!")] {
     expect crop(screen.text(), column, row, 1, 1) == [mark]
@@ -188,7 +187,7 @@ test "with 16 colors, low ice is still white, and trails and alarms show" {
 
 test "with 16 colors, every floe is clear, and has the same characters as with more" {
   run_as_written()
-  bursts: List<Text> = ["n".repeat(each(0..12)), each("", "dddsdw", "waasaw"), ""]
+  bursts: List<Text> = [to_floe(each(1..=12)), each("", "dddsdw", "waasaw"), ""]
   Env.vars["TERM"] = "xterm"
   screen = frame_after(bursts)
   expect_16_colors_are_clear(screen, top: 1)
@@ -202,7 +201,7 @@ fn numbered(numbers: [u8]) -> List<Color> { numbers.map(number => Color.numbered
 test "with 256 colors, the board has its full range" {
   run_as_written()
   Env.vars["TERM"] = "xterm-256color"
-  screen = frame_after(to_floe_9)
+  screen = frame_after([to_floe(9)])
   expect hides_on_floe_9(screen) == numbered([162, 162, 130, 130, 130, 236, 236])
 
   // The fourth row of squares crosses the sea, and ice that dips by different amounts.
@@ -228,13 +227,13 @@ test "with 256 colors or more, the family is pink, the lighter are brown and the
   run_as_written()
   Env.vars["TERM"] = "xterm-256color"
   if each(true, false) { Env.vars["COLORTERM"] = "truecolor" }
-  expect_hides_are_clear(frame_after(["n".repeat(each(0..12)), each("", "dddsdw", "waasaw")]))
+  expect_hides_are_clear(frame_after([to_floe(each(1..=12)), each("", "dddsdw", "waasaw")]))
 }
 
 test "with NO_COLOR, there's none" {
   run_as_written()
   (Env.vars["TERM"], Env.vars["NO_COLOR"]) = ("xterm", "1")
-  for row in frame_after(to_floe_9).runs() {
+  for row in frame_after([to_floe(9)]).runs() {
     expect row.all(run => run.style.color == :usual and run.style.background == :usual)
   }
 }

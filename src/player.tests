@@ -1,7 +1,10 @@
 // Runs the view with no terminal, for other tests.
+import random
 import extra/term_ui as ui
 import extra/tui { Frame }
 import ./app { App }
+import ./keystrokes { avalanche, to_floe }
+import ./onlooker { progress_on, score_on }
 import ./palette { full_color }
 import ./view
 
@@ -57,4 +60,49 @@ pub fn Player.watch(edit self) -> List<Text> {
   var screens: List<Text> = [@look()]
   while @wait() is not none { screens.push(@look()) }
   screens
+}
+
+// Returns the screen once everything has come to rest.
+pub fn Player.watch_to_end(edit self) -> Text {
+  @watch().last() else panic("there is always a screen")
+}
+
+// Returns the screen after these keys are typed into a new game, and everything has come to rest.
+pub fn screen_after(keys: Str, size: (Int, Int) = (80, 24)) -> Text {
+  var player = Player(size)
+  _ = player.press(keys)
+  player.watch_to_end()
+}
+
+pub fn score_after(keys: Str) -> Text { score_on(screen_after(keys)) }
+pub fn progress_after(keys: Str) -> Text { progress_on(screen_after(keys)) }
+
+// Returns the wait before each shift that these keys leave to be shown.
+pub fn delays_after(keys: Str) -> List<Duration> {
+  var player = Player(), delays = List<Duration>()
+  _ = player.press(keys)
+  while player.wait() is some(delay) {
+    delays.push(delay)
+    _ = player.look()
+  }
+
+  delays
+}
+
+// Returns all that keys lead to at once: the state, whether the game has quit, and the screen.
+pub fn after_pressing(take player: Player, keys: Str) -> (App, Bool, Text) {
+  var pressed = player
+  screen = pressed.press(keys)
+  (pressed.app, pressed.has_quit(), screen)
+}
+
+// Plays a few keys on any floe, and stops anywhere: in mid-slide, after a win or in the rules.
+pub fn player_in_mid_game(seed: u64) -> Player {
+  var rng = random.new(seed), player = Player()
+  openings: List<Text> = [avalanche, "{to_floe(7)}w", "dddws", to_floe(1 + rng.below(12))]
+  _ = player.press(openings[rng.below(openings.size)])
+  keys = "wasdwasd ?".char_list()
+  for _ in 0..rng.below(4) { _ = player.press("{keys[rng.below(keys.size)]}") }
+  for _ in 0..rng.below(4) { _ = player.idle(150ms) }
+  player
 }

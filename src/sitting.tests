@@ -5,6 +5,7 @@ import extra/tui
 import ./chart { Direction }
 import ./floe { Floe, Refusal, Shift }
 import ./game { Turn, is_solved, take_turn }
+import ./keystrokes { to_floe }
 import ./levels { levels }
 import ./onlooker { crop, expect_board_shows, expect_gauge_shows, marked_moves, style_at, words_in }
 import ./player { Player }
@@ -312,7 +313,8 @@ test "the screen is right all the way through each floe, and undo leaves its mar
 
 test "the screen is right all the way through a long chain of slides" {
   var player = Player(), sitting = Sitting {}
-  for key in each("nnaaaaa", "nnndwd", "nnnnnnaawdd", "nnnnnnnssas", "pasaadss").chars {
+  (number, moves) = each((3, "aaaaa"), (4, "dwd"), (7, "aawdd"), (8, "ssas"), (12, "asaadss"))
+  for key in "{to_floe(number)}{moves}".chars {
     press(edit player, edit sitting, "{key}")
     while sitting.is_sliding() { watch_one_shift(edit player, edit sitting) }
   }

@@ -1,20 +1,11 @@
 import random
-import ./onlooker {
-  crop, is_asking, marked_moves, message_on, progress_on, score_on, story_on, tilt_on,
+import ./keystrokes { avalanche, down, every_key, one_slide, right, to_floe, up }
+import ./onlooker { crop, is_asking, marked_moves, message_on, story_on, tilt_on }
+import ./player {
+  Player, after_pressing, delays_after, player_in_mid_game, progress_after, score_after,
+  screen_after,
 }
-import ./player { Player }
 import ./plain_solver { solve }
-
-const up = "\x1b[A"
-const down = "\x1b[B"
-const right = "\x1b[C"
-
-// Returns the text on the screen after these keys are typed, once everything has come to rest.
-fn screen_after(keys: Str, size: (Int, Int) = (80, 24)) -> Text {
-  var player = Player(size)
-  _ = player.press(keys)
-  player.watch().last() else panic("there is always a screen")
-}
 
 test "the first screen has the floe, its hint and the keys" {
   screen = screen_after("")
@@ -81,9 +72,6 @@ test "every hint fits in its two rows" {
   expect levels.all(level => tui.wrap([Run { text: level.hint }], columns).size <= 2)
 }
 
-// On the sixth floe, these keys shove a 2 into the sea, and so set off a chain of slides.
-const avalanche = "nnnnnddddd"
-
 test "slides are shown one square at a time, and told in order" {
   var player = Player()
   _ = player.press(avalanche)
@@ -116,12 +104,12 @@ test "a key that's pressed during a slide acts as it would have afterward" {
   _ = patient.press(avalanche)
   _ = patient.watch()
   _ = patient.press(key)
-  expect patient.watch().last() == screen_after(avalanche + key)
+  expect patient.watch_to_end() == screen_after(avalanche + key)
 }
 
 test "whatever is pressed, the screen ends up showing the game as it stands" (choices: List<u8>) {
   var player = Player()
-  _ = player.press("n".repeat(choices.size % levels.size))
+  _ = player.press(to_floe(1 + choices.size % levels.size))
   keys = "wasdwasdwasduyr np\r".char_list()
   for choice in choices.first_items(40) { _ = player.press("{keys[choice % keys.size]}") }
   _ = player.watch()
@@ -142,18 +130,7 @@ test "a slide waits behind the rules too" {
   before = player.press(avalanche)
   _ = player.press("?")
   expect player.watch().size == 1 and player.press("?") == before
-  expect player.watch().last() == screen_after(avalanche)
-}
-
-fn delays_after(keys: Str) -> List<Duration> {
-  var player = Player(), delays = List<Duration>()
-  _ = player.press(keys)
-  while player.wait() is some(delay) {
-    delays.push(delay)
-    _ = player.look()
-  }
-
-  delays
+  expect player.watch_to_end() == screen_after(avalanche)
 }
 
 test "there's a pause before each walrus moves, and a slide itself is quick" {
@@ -168,7 +145,7 @@ test "slides carry on after keys that arrive just as a shift falls due" {
   _ = player.press(avalanche)
   _ = player.wait()
   _ = player.press(each(" ", "ud", "uy"))
-  expect player.watch().last() == screen_after(avalanche)
+  expect player.watch_to_end() == screen_after(avalanche)
 }
 
 test "keys that arrive together act as they would one by one" (choices: List<u8>) {
@@ -181,7 +158,7 @@ test "keys that arrive together act as they would one by one" (choices: List<u8>
     _ = patient.press(key)
   }
 
-  expect patient.watch().last() == screen_after(avalanche + typed.join(""))
+  expect patient.watch_to_end() == screen_after(avalanche + typed.join(""))
 }
 
 test "a larger window has the same screen in its middle" {
@@ -195,14 +172,14 @@ test "a win in par is said to be the best there is" {
 }
 
 test "a swimmer who is shoved onto a waiting one doesn't make it vanish" {
-  // On the ninth floe, this fills every edge, and then shoves a 2 and a 3 into the same square.
-  screen = screen_after("nnnnnnnndddsdwssdssaswwwwawwsaswdwdaswd")
+  // This fills every edge, and then shoves a 2 and a 3 into the same square.
+  screen = screen_after("{to_floe(9)}dddsdwssdssaswwwwawwsaswdwdaswd")
   expect crop(screen, 30, 3, 5, 2) == ["▗>m+1", "≈|3|≈"]
 }
 
 test "a story that's too long says that its start is gone, and begins with a whole event" {
-  // The first step north on the seventh floe sets off ten events.
-  expect story_on(screen_after("nnnnnnw")) == [
+  // This one step north sets off ten events.
+  expect story_on(screen_after("{to_floe(7)}w")) == [
     "…",
     "3 hauls out",
     "4 slides east, splash!",
@@ -229,7 +206,7 @@ test "keys do nothing while the window is too small, and aren't kept for later" 
 
 test "a slide waits while the window is too small, and then goes on" {
   var player = Player()
-  before = player.press("nnnnnnw")
+  before = player.press("{to_floe(7)}w")
   _ = player.resize((79, 24))
   for _ in 0..200 { _ = player.idle(100ms) }
   expect player.resize((80, 24)) == before and tilt_on(before) == "E15 S2"
@@ -239,23 +216,6 @@ test "a slide waits while the window is too small, and then goes on" {
   last = screens[screens.size - 1]
   expect tilt_on(last) == "E60 S8" and last.contains("moves 1 ")
 }
-
-// Plays a few keys on any floe, and stops anywhere: in mid-slide, after a win or in the rules.
-fn player_in_mid_game(seed: u64) -> Player {
-  var rng = random.new(seed), player = Player()
-  openings: List<Text> = [avalanche, "nnnnnnw", "dddws", "n".repeat(rng.below(12))]
-  _ = player.press(openings[rng.below(openings.size)])
-  keys = "wasdwasd ?".char_list()
-  for _ in 0..rng.below(4) { _ = player.press("{keys[rng.below(keys.size)]}") }
-  for _ in 0..rng.below(4) { _ = player.idle(150ms) }
-  player
-}
-
-// Every ASCII character and each arrow. Ctrl-Z is last, since a Player reads no key after it.
-const every_key: List<Text> = List
-    .filled_by(128, code => "{Char(u8(code))}")
-    .filter(key => key != "\x1a")
-  + [up, down, right, "\x1b[D", "\x1a"]
 
 test "nothing that happens in a window that's too small changes the game" (seed: u64) {
   var rng = random.new(seed), player = player_in_mid_game(seed)
@@ -351,12 +311,6 @@ fn special_keys(modifier: Int) -> List<Text> {
     + numbers.map(number => "\x1b[{number};{modifier}~")
 }
 
-fn after_pressing(take player: Player, keys: Str) -> (App, Bool, Text) {
-  var pressed = player
-  screen = pressed.press(keys)
-  (pressed.app, pressed.has_quit(), screen)
-}
-
 test "Alt and any key does just what Esc and then that key does" (seed: u64) {
   set_time_limit(120s)
   var player = player_in_mid_game(seed)
@@ -385,34 +339,32 @@ fn warning(moves: Str) -> Text {
   "This floe can't be won from here. Press b to go back {moves}."
 }
 
-const to_floe_7 = "nnnnnn"
-
 test "the warning comes once the slides have ended" {
   var player = Player()
-  _ = player.press("{to_floe_7}w")
+  _ = player.press("{to_floe(7)}w")
   screens = player.watch()
   expect screens.size > 1 and screens.count(screen => screen.contains("can't be won")) == 1
   expect message_on(screens[screens.size - 1]) == [warning("1 move"), ""]
 }
 
 test "the warning counts the moves back, however the position was reached" {
-  screen = screen_after("{to_floe_7}wad{each("", "np", "ru", "au")}")
+  screen = screen_after("{to_floe(7)}wad{each("", "np", "ru", "au")}")
   expect message_on(screen) == [warning("3 moves"), ""]
 }
 
 test "a refusal is shown above the warning" {
-  expect message_on(screen_after("{to_floe_7}ws"))
+  expect message_on(screen_after("{to_floe(7)}ws"))
     == ["You won't take your calf back into the water.", warning("1 move")]
 }
 
 test "b goes back to the start, if the first move lost" {
-  screen = screen_after("{to_floe_7}wadnprub")
+  screen = screen_after("{to_floe(7)}wadnprub")
   expect screen.contains("moves 0 ") and tilt_on(screen) == "E10 N8"
-  expect screen == screen_after(to_floe_7)
+  expect screen == screen_after(to_floe(7))
 }
 
 test "b goes back no farther than it has to" {
-  lost = "{to_floe_7}aawdd"
+  lost = "{to_floe(7)}aawdd"
   expect message_on(screen_after(lost)) == [warning("3 moves"), ""]
   screen = screen_after("{lost}B")
   expect screen.contains("moves 2 ") and not screen.contains("helped")
@@ -445,23 +397,23 @@ test "a refusal is shown above the tip, whichever came first" {
 }
 
 test "of equally short ways, a tip takes the first of north, south, west and east" {
-  expect screen_after("nt").contains("Tip: go south. 10 moves to the sun.")
-  expect screen_after("nnt").contains("Tip: go north. 7 moves to the sun.")
+  expect screen_after("{to_floe(2)}t").contains("Tip: go south. 10 moves to the sun.")
+  expect screen_after("{to_floe(3)}t").contains("Tip: go north. 7 moves to the sun.")
 }
 
 test "a tip skips the slides, and hides while they're shown again" {
   var player = Player()
-  expect tilt_on(player.press("nntwas")) != "E23 S6"
+  expect tilt_on(player.press("{to_floe(3)}twas")) != "E23 S6"
   screen = player.press("t")
   expect tilt_on(screen) == "E23 S6" and screen.contains("Tip: go west. 4 moves to the sun.")
   replaying = player.press(" ")
   expect not replaying.contains("Tip:") and marked_moves(replaying) == ""
-  expect player.watch().last() == screen
+  expect player.watch_to_end() == screen
 }
 
 test "t skips a replay, even if that tip was given before" {
   var player = Player()
-  screen = player.press("nnwast")
+  screen = player.press("{one_slide}t")
   expect player.press(" ") != screen and player.press("t") == screen
 }
 
@@ -479,7 +431,8 @@ test "a tip goes at an undo, a restart or a change of floe" {
 }
 
 test "t changes nothing on a lost or solved floe, and nor does b on one that can be won" {
-  (keys, key) = each(("{to_floe_7}w", "t"), ("{to_floe_7}wad", "t"), ("dddws", "t"), ("nnwas", "b"))
+  (keys, key) =
+    each(("{to_floe(7)}w", "t"), ("{to_floe(7)}wad", "t"), ("dddws", "t"), (one_slide, "b"))
   var player = Player()
   _ = player.press(keys)
   before = copy player.app
@@ -496,7 +449,7 @@ fn follow_tips(edit player: Player, moves: Int) -> Text {
     _ = player.press(["w", "s", "a", "d"][way])
   }
 
-  player.watch().last() else panic("there is always a screen")
+  player.watch_to_end()
 }
 
 test "answers are exact even when a win is far away" {
@@ -519,8 +472,6 @@ test "answers are exact even when a win is far away" {
   expect back.contains("moves 63 ") and tilt_on(back) == "E68 S32"
   expect player.press("t").contains("Tip: go west. 61 moves to the sun.")
 }
-
-fn score_after(keys: Str) -> Text { score_on(screen_after(keys)) }
 
 test "a helped win earns a +, which a win alone replaces" {
   expect score_after("t") == "············ helped moves 0 par 5"
@@ -572,8 +523,6 @@ test "the rules page explains t, b and the three marks" {
     expect screen_after("?").contains(part)
   }
 }
-
-fn progress_after(keys: Str) -> Text { progress_on(screen_after(keys)) }
 
 test "y goes forward as far as the player had got, and u undoes it again" {
   expect screen_after("y") == screen_after("")
@@ -637,12 +586,13 @@ test "an undone restart is redone in its turn, and then the moves that followed 
 test "a redone restart clears a refusal, and has nothing to replay" {
   expect screen_after("ddruw").contains("That walrus weighs 7")
   expect screen_after("ddruwy") == screen_after("")
-  expect screen_after("nnwasruuyy ") == screen_after("nn") and delays_after("nnwasruuyy ") == []
+  expect screen_after("{one_slide}ruuyy ") == screen_after(to_floe(3))
+    and delays_after("{one_slide}ruuyy ") == []
 }
 
 test "a redone move shows its slides and story as it first did, and Space replays them" {
   var player = Player()
-  _ = player.press("nnwas")
+  _ = player.press(one_slide)
   first_time = player.watch()
   expect tilt_on(player.press("uy")) == "E16 S6"
   expect player.watch() == first_time
@@ -660,17 +610,19 @@ test "a move that's undone and redone in mid-slide gets its full delay again" {
   expect player.wait() == 400ms
 }
 
-test "during a slide, y acts at once" { expect progress_after("nnwasauuyy") == "moves 4 E15 S7" }
+test "during a slide, y acts at once" {
+  expect progress_after("{one_slide}auuyy") == "moves 4 E15 S7"
+}
 
 test "with nothing to redo, y leaves the slides, a refusal and a tip as they are" {
   var player = Player()
-  screen = player.press(each(avalanche, "nnwasuy", "ddw", "t"))
+  screen = player.press(each(avalanche, "{one_slide}uy", "ddw", "t"))
   before = copy player.app
   expect player.press("y") == screen and player.app == before
 }
 
 test "y redoes what b took back one move at a time, with the warning" {
-  back = "{to_floe_7}aawddb"
+  back = "{to_floe(7)}aawddb"
   expect screen_after(back).contains("moves 2 ")
   expect progress_after("{back}y") == "moves 3 E5 S2"
   expect message_on(screen_after("{back}y")) == [warning("1 move"), ""]
@@ -746,7 +698,7 @@ test "the question shows on the rules page, and Esc takes away only the question
 
 test "a slide waits behind the question, and then gets its full delay" {
   var player = Player()
-  _ = player.press("nnwasq")
+  _ = player.press("{one_slide}q")
   expect tilt_on(player.idle(2s)) == "E16 S6" and tilt_on(player.press("n")) == "E16 S6"
   _ = player.idle(300ms)
   _ = player.press("qn")
