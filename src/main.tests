@@ -1,20 +1,11 @@
-// These tests run the real main on a fake terminal. Time is simulated, so waiting takes no time.
 import random
-import sockets { FakeSignals }
-import system { FakeEnv, FakeLog, FakeStdin, FakeStdout }
-import unix { FakeTerminal }
 import extra/tui { Color }
 import ./keystrokes { to_floe }
 import ./onlooker {
   crop, expect_16_colors_are_clear, expect_hides_are_clear, hides_on, marked_moves, style_at,
 }
 
-with Env = FakeEnv.new(),
-  Log = FakeLog.new(),
-  Signals = FakeSignals.new(),
-  Stdin = FakeStdin { input: [], stays_open: true },
-  Stdout, Console = FakeStdout.new(),
-  Terminal = FakeTerminal.new()
+with main
 
 test "q quits, after a yes if there's play to lose, and the terminal is put back" {
   // If a key were lost, the program would rightly keep running.
@@ -22,26 +13,26 @@ test "q quits, after a yes if there's play to lose, and the terminal is put back
   (opening, last_key) = each(("n", "q"), ("dq", "y"), ("dddwsQ", "Y"))
   Stdin.after(1s, opening)
   Stdin.after(2s, last_key)
-  expect main() == 0 and Terminal.mode is :normal
+  expect run_game() == 0 and Terminal.mode is :normal
   expect Stdout.out.contains("Hauling Out")
 }
 
 test "Ctrl-C never asks, and isn't a success" {
   run_as_written()
   Stdin.after(1s, each("\x03", "d\x03", "dq\x03"))
-  expect main() == 130
+  expect run_game() == 130
 }
 
 test "the terminal is put back after SIGTERM" {
   run_as_written()  // If the signal were lost, the program would rightly keep running.
   Signals.after(1s, :term)
-  _ = main()
+  _ = run_game()
   expect Terminal.mode is :normal and Signals.exit_signal == :term
 }
 
 test "it says so if there's no terminal" {
   Terminal.attached = false
-  expect main() == 1 and Log.lines.any(line => line.contains("can't use the terminal"))
+  expect run_game() == 1 and Log.lines.any(line => line.contains("can't use the terminal"))
 }
 
 test "Esc leaves the rules, even if the next key comes right behind it" {
@@ -49,27 +40,7 @@ test "Esc leaves the rules, even if the next key comes right behind it" {
   Stdin.after(1s, "?")
   Stdin.after(2s, "\x1bdddws")
   Stdin.after(3s, "qy")
-  expect main() == 0 and Stdout.out.contains("Your calf is in the sun!")
-}
-
-// Plays a game in which each burst is typed at once, and returns the last screen before it quits.
-fn frame_after(bursts: [Text]) -> tui.Frame {
-  start = Stdout.out.size
-  for at, burst in bursts { Stdin.after(1s * (at + 1), burst) }
-  Stdin.after(1s * (bursts.size + 1), "\x03")  // Unlike q, this leaves the screen as it is.
-  expect main() == 130
-  last_screen(start)
-}
-
-fn screen_after(bursts: [Text]) -> Text { frame_after(bursts).text() }
-
-// Returns what the terminal showed when the game quit, given where its output starts.
-fn last_screen(start: Size = 0) -> tui.Frame {
-  output = copy Stdout.out[start..]
-  (drawn, _) = output.cut_bytes("\x1b[?1049l")  // which leaves the game's screen
-  var pane = tui.Pane.new(80, 24, 0)
-  _ = pane.push(drawn)
-  pane.frame(0)
+  expect run_game() == 0 and Stdout.out.contains("Your calf is in the sun!")
 }
 
 // One of each kind, from a letter to an escape sequence. Esc and P also begin a terminal's reply.
@@ -79,14 +50,9 @@ test "two keys that reach the terminal together act as they would apart" {
   run_as_written()
   opening: Text = each("d", "d?")
   (first, second) = (each(keys), each(keys))
-  apart = screen_after([opening, first, second])
+  apart = terminal_text_after([opening, first, second])
   expect apart.contains("q quit") or apart.contains("to go back")
-  expect screen_after([opening, first + second]) == apart
-}
-
-fn resize_after(time: Duration, columns: Int, rows: Int) {
-  Terminal.after(time, columns, rows)
-  Signals.after(time, :winch)
+  expect terminal_text_after([opening, first + second]) == apart
 }
 
 test "the rules stay open behind a window that's too small" {
@@ -96,7 +62,7 @@ test "the rules stay open behind a window that's too small" {
   Stdin.after(3s, "\x1b")
   resize_after(4s, 80, 24)
   Stdin.after(5s, "q")
-  expect main() == 0 and last_screen().text().contains("to go back")
+  expect run_game() == 0 and last_frame().text().contains("to go back")
 }
 
 test "a game that starts in a small window waits, even for keys that were typed ahead" {
@@ -107,8 +73,8 @@ test "a game that starts in a small window waits, even for keys that were typed 
   resize_after(2s, 80, 24)
   Stdin.after(3s, "d")
   Stdin.after(4s, "qy")
-  expect main() == 0
-  screen = last_screen().text()
+  expect run_game() == 0
+  screen = last_frame().text()
   expect screen.starts_with("1. Hauling Out") and screen.contains("moves 1 ")
 }
 
@@ -118,7 +84,7 @@ test "q and Ctrl-C still quit in a window that's too small" {
   Stdin.after(1s, each("d", "?", "dq"))
   resize_after(2s, 80, 23)
   Stdin.after(3s, key)
-  expect main() == status and Terminal.mode is :normal
+  expect run_game() == status and Terminal.mode is :normal
 }
 
 test "a key that comes at the same moment as a resize goes by the new size" {
@@ -128,8 +94,8 @@ test "a key that comes at the same moment as a resize goes by the new size" {
   resize_after(2s, 80, 24)
   Stdin.after(2s, "d")
   Stdin.after(3s, "qy")
-  expect main() == 0
-  screen = last_screen().text()
+  expect run_game() == 0
+  screen = last_frame().text()
   expect screen.starts_with("1. Hauling Out") and screen.contains("moves 1 ")
 }
 
@@ -139,7 +105,7 @@ test "Q quits, even from the rules in a window that's too small" {
   resize_after(2s, 80, 23)
   Stdin.after(3s, "Q")
   Stdin.after(4s, "\x03")  // This ends the test if Q doesn't.
-  expect main() == 0 and Terminal.mode is :normal
+  expect run_game() == 0 and Terminal.mode is :normal
 }
 
 // On the ninth floe, these are the mother, her calf, a 2, a 3, a 4, the 6 and a 9.
@@ -153,7 +119,7 @@ fn hides_on_floe_9(screen: tui.Frame) -> List<Color> {
 test "with 16 colors, the sea is blue, the ice is white and there are three hides" {
   run_as_written()
   Env.vars["TERM"] = each("xterm", "screen", "linux")
-  screen = frame_after([to_floe(9)])
+  screen = terminal_after([to_floe(9)])
   ripple = style_at(screen, 1, 1)
   expect ripple.background == :blue and ripple.color != :blue
   expect style_at(screen, 22, 6).background == :white
@@ -167,7 +133,7 @@ test "with 16 colors, the sea is blue, the ice is white and there are three hide
 test "with 16 colors, the sunbeams show on their yellow square" {
   run_as_written()
   Env.vars["TERM"] = "xterm"
-  screen = frame_after([])
+  screen = terminal_after([])
   expect crop(screen.text(), 20, 9, 5, 1) == [`-\|/-`]
   sunbeam = style_at(screen, 20, 9)
   expect sunbeam.color != sunbeam.background and sunbeam.background == :yellow
@@ -176,7 +142,9 @@ test "with 16 colors, the sunbeams show on their yellow square" {
 test "with 16 colors, low ice is still white, and trails and alarms show" {
   run_as_written()
   Env.vars["TERM"] = "xterm"
-  screen = frame_after(["{to_floe(7)}w"] + List.filled(10, ""))  // The slides end while it waits.
+
+  // The slides end while it waits.
+  screen = terminal_after(["{to_floe(7)}w"] + List.filled(10, ""))
   expect screen.text().contains("E60  S8")
   for (column, row, mark) in [(32, 6, "→"), (39, 7, "!"), (39, 11, "!")] {
     expect crop(screen.text(), column, row, 1, 1) == [mark]
@@ -189,11 +157,11 @@ test "with 16 colors, every floe is clear, and has the same characters as with m
   run_as_written()
   bursts: List<Text> = [to_floe(each(1..=12)), each("", "dddsdw", "waasaw"), ""]
   Env.vars["TERM"] = "xterm"
-  screen = frame_after(bursts)
+  screen = terminal_after(bursts)
   expect_16_colors_are_clear(screen, top: 1)
 
   Env.vars["COLORTERM"] = "truecolor"
-  expect screen_after(bursts) == screen.text()
+  expect terminal_text_after(bursts) == screen.text()
 }
 
 fn numbered(numbers: [u8]) -> List<Color> { numbers.map(number => Color.numbered(number)) }
@@ -201,7 +169,7 @@ fn numbered(numbers: [u8]) -> List<Color> { numbers.map(number => Color.numbered
 test "with 256 colors, the board has its full range" {
   run_as_written()
   Env.vars["TERM"] = "xterm-256color"
-  screen = frame_after([to_floe(9)])
+  screen = terminal_after([to_floe(9)])
   expect hides_on_floe_9(screen) == numbered([162, 162, 130, 130, 130, 236, 236])
 
   // The fourth row of squares crosses the sea, and ice that dips by different amounts.
@@ -212,7 +180,7 @@ test "with 256 colors, the board has its full range" {
 test "with 256 colors, the family's hide is 162, a lighter one 130 and a heavier one 236" {
   run_as_written()
   Env.vars["TERM"] = "xterm-256color"
-  hides = hides_on(frame_after([]))
+  hides = hides_on(terminal_after([]))
   expect hides.map(((label, _)) => label).sorted() == "2677Mm".char_list()
   for (label, hide) in hides {
     expect hide == :numbered(match label {
@@ -227,13 +195,13 @@ test "with 256 colors or more, the family is pink, the lighter are brown and the
   run_as_written()
   Env.vars["TERM"] = "xterm-256color"
   if each(true, false) { Env.vars["COLORTERM"] = "truecolor" }
-  expect_hides_are_clear(frame_after([to_floe(each(1..=12)), each("", "dddsdw", "waasaw")]))
+  expect_hides_are_clear(terminal_after([to_floe(each(1..=12)), each("", "dddsdw", "waasaw")]))
 }
 
 test "with NO_COLOR, there's none" {
   run_as_written()
   (Env.vars["TERM"], Env.vars["NO_COLOR"]) = ("xterm", "1")
-  for row in frame_after([to_floe(9)]).runs() {
+  for row in terminal_after([to_floe(9)]).runs() {
     expect row.all(run => run.style.color == :usual and run.style.background == :usual)
   }
 }
@@ -241,23 +209,23 @@ test "with NO_COLOR, there's none" {
 test "with NO_COLOR, a tip's row is still marked" {
   run_as_written()
   (Env.vars["TERM"], Env.vars["NO_COLOR"]) = ("xterm", "1")
-  screen = frame_after(["t"])
+  screen = terminal_after(["t"])
   expect marked_moves(screen.text()) == "→"
   expect style_at(screen, 47, 18).reverse and not style_at(screen, 47, 17).reverse
 }
 
 test "y still redoes after Ctrl-Z has suspended the game" {
   run_as_written()
-  expect screen_after(["ddduu", "\x1a", "yy"]).contains("moves 1 ")  // as it was suspended
+  expect terminal_text_after(["ddduu", "\x1a", "yy"]).contains("moves 1 ")  // as it was suspended
   left_at = Stdout.out.find_bytes("\x1b[?1049l") else panic("it never left the screen")
-  expect last_screen(left_at + 1).text().contains("moves 3 ")
+  expect last_frame(left_at + 1).text().contains("moves 3 ")
 }
 
 test "the question's whole row stands out, with or without color" {
   run_as_written()
   Env.vars["TERM"] = "xterm"
   if each(true, false) { Env.vars["NO_COLOR"] = "1" }
-  screen = frame_after([each("dq", "d?q")])
+  screen = terminal_after([each("dq", "d?q")])
   expect screen.text().lines()[23].starts_with("Quit?")
   for column in 0..80 { expect style_at(screen, column, 23).reverse }
 }
@@ -272,7 +240,7 @@ test "whoever is on the sun has a star in each bottom corner, on every terminal"
     ("COLORTERM", "truecolor"),
   )
   Env.vars[name] = value
-  sunbeam = style_at(frame_after([]), 20, 10)
+  sunbeam = style_at(terminal_after([]), 20, 10)
   for (typed, lower_row) in [
     ("", `-/|\-`),
     ("dddw", "*|M|*"),
@@ -281,7 +249,7 @@ test "whoever is on the sun has a star in each bottom corner, on every terminal"
     ("n", "*|3|*"),
     ("p", "*|8|*"),
   ] {
-    screen = frame_after([typed])
+    screen = terminal_after([typed])
     expect crop(screen.text(), 20, 10, 5, 1) == [lower_row]
     expect style_at(screen, 20, 10) == sunbeam and style_at(screen, 24, 10) == sunbeam
     expect crop(screen.text(), 0, 1, 45, 18).join("").count("*") == lower_row.count("*")
@@ -290,13 +258,13 @@ test "whoever is on the sun has a star in each bottom corner, on every terminal"
 
 test "Alt and an arrow moves, and closes the rules first" {
   run_as_written()
-  screen = screen_after([each("", "?"), "\x1b[1;3C"])
+  screen = terminal_text_after([each("", "?"), "\x1b[1;3C"])
   expect screen.contains("moves 1 ") and screen.contains("● W10  S1")
 }
 
 test "an arrow with Shift or Ctrl does nothing" {
   run_as_written()
-  expect screen_after([each("\x1b[1;2C", "\x1b[1;5C")]).contains("moves 0 ")
+  expect terminal_text_after([each("\x1b[1;2C", "\x1b[1;5C")]).contains("moves 0 ")
 }
 
 test "on rxvt, the key after Shift-F11, Shift-F12 or Shift-Find isn't lost" {
@@ -305,13 +273,13 @@ test "on rxvt, the key after Shift-F11, Shift-F12 or Shift-Find isn't lost" {
   Stdin.after(1s, each("\x1b[23$", "\x1b[24$", "\x1b[1$"))
   Stdin.after(1s + each(0s, 700ms), "d")
   Stdin.after(4s, "\x03")
-  expect main() == 130 and last_screen().text().contains("moves 1 ")
+  expect run_game() == 130 and last_frame().text().contains("moves 1 ")
 }
 
 test "a terminal's reply that ends in y redoes nothing" {
   run_as_written()
   Env.vars["TERM"] = "rxvt"
-  expect screen_after(["ddduu", "\x1b[4;2$y"]).contains("moves 1 ")
+  expect terminal_text_after(["ddduu", "\x1b[4;2$y"]).contains("moves 1 ")
 }
 
 // The editing and function keys that terminfo lists for rxvt, and its arrows with Shift or Ctrl.
@@ -339,5 +307,5 @@ test "rxvt's spare keys change nothing, wherever they come among others" (seed: 
   typed = spare.map(_ => choices[rng.below(choices.size)])
   mixed = List.filled_by(spare.size, at => spare[at] + typed[at]).join("")
   pause: List<Text> = List.filled(10, "")  // The slides end while it waits.
-  expect screen_after([mixed] + pause) == screen_after(typed + pause)
+  expect terminal_text_after([mixed] + pause) == terminal_text_after(typed + pause)
 }
