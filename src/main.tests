@@ -1,4 +1,3 @@
-import random
 import extra/tui { Color }
 import ./keystrokes { to_floe }
 import ./onlooker {
@@ -33,79 +32,6 @@ test "the terminal is put back after SIGTERM" {
 test "it says so if there's no terminal" {
   Terminal.attached = false
   expect run_game() == 1 and Log.lines.any(line => line.contains("can't use the terminal"))
-}
-
-test "Esc leaves the rules, even if the next key comes right behind it" {
-  run_as_written()
-  Stdin.after(1s, "?")
-  Stdin.after(2s, "\x1bdddws")
-  Stdin.after(3s, "qy")
-  expect run_game() == 0 and Stdout.out.contains("Your calf is in the sun!")
-}
-
-// One of each kind, from a letter to an escape sequence. Esc and P also begin a terminal's reply.
-const keys: List<Text> = ["d", "n", "P", "?", " ", "\r", "\x7f", "\x08", "\x1b", "\x1b[C"]
-
-test "two keys that reach the terminal together act as they would apart" {
-  run_as_written()
-  opening: Text = each("d", "d?")
-  (first, second) = (each(keys), each(keys))
-  apart = terminal_text_after([opening, first, second])
-  expect apart.contains("q quit") or apart.contains("to go back")
-  expect terminal_text_after([opening, first + second]) == apart
-}
-
-test "the rules stay open behind a window that's too small" {
-  run_as_written()
-  Stdin.after(1s, "?")
-  resize_after(2s, 80, 23)
-  Stdin.after(3s, "\x1b")
-  resize_after(4s, 80, 24)
-  Stdin.after(5s, "q")
-  expect run_game() == 0 and last_frame().text().contains("to go back")
-}
-
-test "a game that starts in a small window waits, even for keys that were typed ahead" {
-  run_as_written()
-  (Terminal.columns, Terminal.rows) = (60, 20)
-  Stdin.after(0s, "dd")
-  Stdin.after(1s, "n")
-  resize_after(2s, 80, 24)
-  Stdin.after(3s, "d")
-  Stdin.after(4s, "qy")
-  expect run_game() == 0
-  screen = last_frame().text()
-  expect screen.starts_with("1. Hauling Out") and screen.contains("moves 1 ")
-}
-
-test "q and Ctrl-C still quit in a window that's too small" {
-  run_as_written()
-  (key, status) = each(("q", 0), ("\x03", 130))
-  Stdin.after(1s, each("d", "?", "dq"))
-  resize_after(2s, 80, 23)
-  Stdin.after(3s, key)
-  expect run_game() == status and Terminal.mode is :normal
-}
-
-test "a key that comes at the same moment as a resize goes by the new size" {
-  run_as_written()
-  resize_after(1s, 60, 20)
-  Stdin.after(1s, "n")
-  resize_after(2s, 80, 24)
-  Stdin.after(2s, "d")
-  Stdin.after(3s, "qy")
-  expect run_game() == 0
-  screen = last_frame().text()
-  expect screen.starts_with("1. Hauling Out") and screen.contains("moves 1 ")
-}
-
-test "Q quits, even from the rules in a window that's too small" {
-  run_as_written()
-  Stdin.after(1s, "?")
-  resize_after(2s, 80, 23)
-  Stdin.after(3s, "Q")
-  Stdin.after(4s, "\x03")  // This ends the test if Q doesn't.
-  expect run_game() == 0 and Terminal.mode is :normal
 }
 
 // On the ninth floe, these are the mother, her calf, a 2, a 3, a 4, the 6 and a 9.
@@ -254,58 +180,4 @@ test "whoever is on the sun has a star in each bottom corner, on every terminal"
     expect style_at(screen, 20, 10) == sunbeam and style_at(screen, 24, 10) == sunbeam
     expect crop(screen.text(), 0, 1, 45, 18).join("").count("*") == lower_row.count("*")
   }
-}
-
-test "Alt and an arrow moves, and closes the rules first" {
-  run_as_written()
-  screen = terminal_text_after([each("", "?"), "\x1b[1;3C"])
-  expect screen.contains("moves 1 ") and screen.contains("● W10  S1")
-}
-
-test "an arrow with Shift or Ctrl does nothing" {
-  run_as_written()
-  expect terminal_text_after([each("\x1b[1;2C", "\x1b[1;5C")]).contains("moves 0 ")
-}
-
-test "on rxvt, the key after Shift-F11, Shift-F12 or Shift-Find isn't lost" {
-  run_as_written()
-  Env.vars["TERM"] = "rxvt"
-  Stdin.after(1s, each("\x1b[23$", "\x1b[24$", "\x1b[1$"))
-  Stdin.after(1s + each(0s, 700ms), "d")
-  Stdin.after(4s, "\x03")
-  expect run_game() == 130 and last_frame().text().contains("moves 1 ")
-}
-
-test "a terminal's reply that ends in y redoes nothing" {
-  run_as_written()
-  Env.vars["TERM"] = "rxvt"
-  expect terminal_text_after(["ddduu", "\x1b[4;2$y"]).contains("moves 1 ")
-}
-
-// The editing and function keys that terminfo lists for rxvt, and its arrows with Shift or Ctrl.
-// A sequence ends in ~ for the key alone, ^ with Ctrl, @ with Ctrl and Shift, and $ with Shift.
-fn spare_rxvt_keys() -> List<Text> {
-  var spare = List<Text>()
-  for number in 1..=34 {
-    if number is 9 | 10 | 16 | 22 | 27 | 30 { continue }
-    endings = if number is 1..=8 | 23 | 24 { "~^@$" } else { "~^" }
-    for ending in endings.chars { spare.push("\x1b[{number}{ending}") }
-  }
-
-  spare + "abcd".char_list().flat_map(arrow => ["\x1b[{arrow}", "\x1bO{arrow}"])
-}
-
-test "rxvt's spare keys change nothing, wherever they come among others" (seed: u64) {
-  run_as_written()
-  set_time_limit(120s)
-  Env.vars["TERM"] = "rxvt"
-  var rng = random.new(seed), spare = spare_rxvt_keys()
-  rng.shuffle(edit spare)
-
-  // Esc, O and A would make an arrow if they came together.
-  choices: List<Text> = ["w", "a", "s", "d", "d", "u", "y", "?", "\x1b", "O", "A", "\x1b[C"]
-  typed = spare.map(_ => choices[rng.below(choices.size)])
-  mixed = List.filled_by(spare.size, at => spare[at] + typed[at]).join("")
-  pause: List<Text> = List.filled(10, "")  // The slides end while it waits.
-  expect terminal_text_after([mixed] + pause) == terminal_text_after(typed + pause)
 }

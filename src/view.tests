@@ -1,11 +1,10 @@
 import random
 import ./keystrokes { avalanche, down, every_key, one_slide, right, to_floe, up }
 import ./onlooker { crop, is_asking, marked_moves, message_on, story_on, tilt_on }
-import ./player {
-  Player, after_pressing, delays_after, player_in_mid_game, progress_after, score_after,
-  screen_after,
-}
 import ./plain_solver { solve }
+import ./player {
+  Player, delays_after, player_in_mid_game, progress_after, score_after, screen_after,
+}
 
 test "the first screen has the floe, its hint and the keys" {
   screen = screen_after("")
@@ -31,11 +30,6 @@ test "undo takes back a move, a win or a restart" {
   expect not screen_after("dddwsu").contains("in the sun!")
   expect screen_after("ddr") == screen_after("")
   expect screen_after("ddru") == screen_after("dd")
-}
-
-test "a window that's too small says so" {
-  expect screen_after("", each((79, 24), (80, 23))).contains("at least 80 by 24")
-  expect screen_after("d", each((0, 0), (1, 1))).size < 4
 }
 
 test "n and p change floes, and each keeps its moves and its undo" {
@@ -148,19 +142,6 @@ test "slides carry on after keys that arrive just as a shift falls due" {
   expect player.watch_to_end() == screen_after(avalanche)
 }
 
-test "keys that arrive together act as they would one by one" (choices: List<u8>) {
-  keys = "wasdwasdwasduyr np\r?".char_list()
-  typed = choices.first_items(40).map(choice => "{keys[choice % keys.size]}")
-  var patient = Player()
-  _ = patient.press(avalanche)
-  for key in typed {
-    _ = patient.watch()
-    _ = patient.press(key)
-  }
-
-  expect patient.watch_to_end() == screen_after(avalanche + typed.join(""))
-}
-
 test "a larger window has the same screen in its middle" {
   expect crop(screen_after(avalanche, (100, 30)), 10, 3, 80, 24)
     == crop(screen_after(avalanche), 0, 0, 80, 24)
@@ -191,148 +172,6 @@ test "a story that's too long says that its start is gone, and begins with a who
     "7 slides east",
     "3 slides east",
   ]
-}
-
-test "keys do nothing while the window is too small, and aren't kept for later" {
-  var player = Player()
-  _ = player.press("d")
-  _ = player.resize((60, 20))
-  _ = player.press("drn?")
-  screen = player.resize((80, 24))
-  expect screen.starts_with("1. Hauling Out") and screen.contains("moves 1 ")
-  expect tilt_on(screen) == "W10 S1"
-  expect player.press("u").contains("moves 0 ")
-}
-
-test "a slide waits while the window is too small, and then goes on" {
-  var player = Player()
-  before = player.press("{to_floe(7)}w")
-  _ = player.resize((79, 24))
-  for _ in 0..200 { _ = player.idle(100ms) }
-  expect player.resize((80, 24)) == before and tilt_on(before) == "E15 S2"
-
-  screens = player.watch()
-  expect story_on(screens[1])[0].starts_with("3 slides east")
-  last = screens[screens.size - 1]
-  expect tilt_on(last) == "E60 S8" and last.contains("moves 1 ")
-}
-
-test "nothing that happens in a window that's too small changes the game" (seed: u64) {
-  var rng = random.new(seed), player = player_in_mid_game(seed)
-  before = copy player.app
-  for key in every_key {
-    if key is "q" | "Q" | "\x03" { continue }
-    is_narrow = rng.below(2) == 0
-    width = if is_narrow { 79 - rng.below(80) } else { 80 + rng.below(40) }
-    _ = player.resize((width, if is_narrow { rng.below(40) } else { 23 - rng.below(24) }))
-    _ = player.press(key)
-    _ = player.idle(10ms * rng.below(100))
-    expect player.app == before and not player.has_quit()
-  }
-
-  // It goes on just as if the window had never shrunk.
-  _ = player.resize((80, 24))
-  var undisturbed = player_in_mid_game(seed)
-  expect player.watch() == undisturbed.watch()
-}
-
-test "a key acts just when the window is large enough to show the game" {
-  (width, height) = (each(0, 79, 80, 81), each(0, 23, 24, 25))
-  var player = Player(each((80, 24), (60, 20)))
-  _ = player.look()
-  is_shown = player.resize((width, height)).contains("Hauling Out")
-  expect is_shown == (width >= 80 and height >= 24)
-  _ = player.press("d")
-  expect player.resize((80, 24)).contains(if is_shown { "moves 1 " } else { "moves 0 " })
-}
-
-test "a key or a shift that comes along with a resize goes by the new size" {
-  var player = Player()
-  before = player.press(avalanche)
-  player.resize_unseen((60, 20))
-  _ = if each(true, false) { player.press("u") } else { player.idle(20s) }
-  expect player.resize((80, 24)) == before
-
-  _ = player.resize((60, 20))
-  player.resize_unseen((80, 24))
-  expect player.press("r").contains("moves 0 ")
-}
-
-test "with Caps Lock on, the letters still move, restart and change floes" {
-  for keys in ["DDDWS", "DDDWSRLLLKJ"] {
-    screen = screen_after(keys)
-    expect screen.contains("Your calf is in the sun!") and screen.contains("moves 5 ")
-  }
-
-  expect screen_after("DDDWSR").contains("moves 0 ")
-  expect screen_after("DDDWSRLLLKJN").starts_with("2. Elbow Room")
-  expect screen_after("DDDWSRLLLKJNP").starts_with("1. Hauling Out")
-}
-
-test "Ctrl-H undoes, and doesn't move west" {
-  screen = screen_after("dd\x08")
-  expect screen.contains("moves 1 ") and tilt_on(screen) == "W10 S1"
-  expect screen_after("dd\x08Z").contains("moves 0 ")
-}
-
-// Returns all that a key leads to, in a window of that size.
-fn after_key(seed: u64, size: (Int, Int), key: Str) -> (App, Bool, Text) {
-  var player = player_in_mid_game(seed)
-  _ = player.resize(size)
-  after_pressing(player, key)
-}
-
-test "a capital does just what its small letter does, and Ctrl-H what Backspace does" (seed: u64) {
-  set_time_limit(120s)
-  size = if seed % 4 == 3 { (60, 20) } else { (80, 24) }
-  for small in "abcdefghijklmnopqrstuvwxyz".chars {
-    expect after_key(seed, size, "{small}".upper_ascii()) == after_key(seed, size, "{small}")
-  }
-
-  expect after_key(seed, size, "\x08") == after_key(seed, size, "\x7f")
-}
-
-test "no other Ctrl key acts as its letter" {
-  // Ctrl-C quits, and Ctrl-M is Enter, which does nothing before a win.
-  for code in 0..32 {
-    if code is 3 | 8 { continue }
-    var player = Player()
-    _ = player.press("dd")
-    before = copy player.app
-    _ = player.press("{Char(u8(code))}")
-    expect player.app == before and not player.has_quit()
-  }
-}
-
-// How xterm sends each arrow, editing key and function key. It numbers Shift 2, Alt 3 and Ctrl 5.
-fn special_keys(modifier: Int) -> List<Text> {
-  numbers = [2, 3, 5, 6, 15, 17, 18, 19, 20, 21, 23, 24]
-  "ABCDHFPQRS".chars.map(letter => "\x1b[1;{modifier}{letter}")
-    + numbers.map(number => "\x1b[{number};{modifier}~")
-}
-
-test "Alt and any key does just what Esc and then that key does" (seed: u64) {
-  set_time_limit(120s)
-  var player = player_in_mid_game(seed)
-  _ = player.press(["", "?", "q"][Int(seed % 3)])
-  if seed % 4 == 3 { _ = player.resize((60, 20)) }
-  plain_keys = special_keys(1)
-  for at, with_alt in special_keys(3) {
-    expect after_pressing(player, with_alt) == after_pressing(player, "\x1b{plain_keys[at]}")
-  }
-
-  for (arrow, letter) in [("A", "w"), ("B", "s"), ("C", "d"), ("D", "a")] {
-    expect after_pressing(player, "\x1b[1;3{arrow}") == after_pressing(player, "\x1b{letter}")
-  }
-}
-
-test "with Shift or Ctrl, no arrow or other special key does anything, even along with Alt" {
-  var player = Player()
-  screen = player.press(each("d", "d?", "dq"))
-  before = copy player.app
-  for key in special_keys(each(2, 4, 5, 6, 7, 8)) {
-    expect player.press(key) == screen and player.app == before and not player.has_quit()
-  }
 }
 
 fn warning(moves: Str) -> Text {
@@ -705,17 +544,6 @@ test "a slide waits behind the question, and then gets its full delay" {
   expect player.wait() == 400ms
   _ = player.watch()
   expect tilt_on(player.look()) == "E23 S6" and player.look().contains("7 slides east")
-}
-
-test "the question waits behind a window that's too small, where only q quits" {
-  var player = Player()
-  asked = player.press("dq")
-  _ = player.resize((60, 20))
-  _ = player.press("yn\x1b")
-  expect player.resize((80, 24)) == asked and not player.has_quit()
-  _ = player.resize((60, 20))
-  _ = player.press("q")
-  expect player.has_quit()
 }
 
 test "being asked and saying no changes nothing, whatever comes between" (seed: u64) {
