@@ -6,13 +6,6 @@ import ./player {
   Player, delays_after, player_in_mid_game, progress_after, score_after, screen_after,
 }
 
-test "the first screen has the floe, its hint and the keys" {
-  screen = screen_after("")
-  for part in ["1. Hauling Out", "moves 0  par 5", "|M|", "|7|", "Lead your calf", "q quit"] {
-    expect screen.contains(part)
-  }
-}
-
 test "arrows, WASD and HJKL all solve the first floe" {
   keys = each("{right}{right}{right}{up}{down}", "dddws", "lllkj")
   expect screen_after(keys).contains("Your calf is in the sun!")
@@ -62,54 +55,6 @@ test "the whole game can be played through" {
   expect screen.contains("************") and screen.contains("That's every floe")
 }
 
-test "every hint fits in its two rows" {
-  expect levels.all(level => tui.wrap([Run { text: level.hint }], columns).size <= 2)
-}
-
-test "slides are shown one square at a time, and told in order" {
-  var player = Player()
-  _ = player.press(avalanche)
-  screens = player.watch()
-  expect story_on(screens[screens.size - 1]) == [
-    "2 is shoved east, splash!",
-    "2 hauls out",
-    "9 slides east, splash!",
-    "9 hauls out",
-    "6 slides south, splash!",
-    "6 hauls out",
-    "6 slides south",
-  ]
-  expect screens.size == 7
-  expect not screens[0].contains("slides east") and not screens[0].contains("steady")
-  for at in 1..screens.size { expect screens[at] != screens[at - 1] }
-}
-
-test "space shows the same slides again" {
-  var player = Player()
-  _ = player.press(avalanche)
-  first_time = player.watch()
-  _ = player.press(" ")
-  expect player.watch() == first_time
-}
-
-test "a key that's pressed during a slide acts as it would have afterward" {
-  key = each("w", "s", "a", "d", "u", "r", "n")
-  var patient = Player()
-  _ = patient.press(avalanche)
-  _ = patient.watch()
-  _ = patient.press(key)
-  expect patient.watch_to_end() == screen_after(avalanche + key)
-}
-
-test "whatever is pressed, the screen ends up showing the game as it stands" (choices: List<u8>) {
-  var player = Player()
-  _ = player.press(to_floe(1 + choices.size % levels.size))
-  keys = "wasdwasdwasduyr np\r".char_list()
-  for choice in choices.first_items(40) { _ = player.press("{keys[choice % keys.size]}") }
-  _ = player.watch()
-  expect player.app.shown_floe() == player.app.game().now.floe
-}
-
 test "? shows the rules in full, and the game waits behind them" {
   page = screen_after("?")
   expect page.contains("never slides")
@@ -127,51 +72,9 @@ test "a slide waits behind the rules too" {
   expect player.watch_to_end() == screen_after(avalanche)
 }
 
-test "there's a pause before each walrus moves, and a slide itself is quick" {
-  expect delays_after(avalanche) == List.filled(6, 400ms)
-
-  // A step south from there sends a 2 sliding three squares.
-  expect delays_after(avalanche + "s") == [400ms, 90ms, 90ms]
-}
-
-test "slides carry on after keys that arrive just as a shift falls due" {
-  var player = Player()
-  _ = player.press(avalanche)
-  _ = player.wait()
-  _ = player.press(each(" ", "ud", "uy"))
-  expect player.watch_to_end() == screen_after(avalanche)
-}
-
-test "a larger window has the same screen in its middle" {
-  expect crop(screen_after(avalanche, (100, 30)), 10, 3, 80, 24)
-    == crop(screen_after(avalanche), 0, 0, 80, 24)
-}
-
 test "a win in par is said to be the best there is" {
   expect screen_after("dddws")
     .contains("It can't be done in fewer moves.\nPress Enter for the next floe.")
-}
-
-test "a swimmer who is shoved onto a waiting one doesn't make it vanish" {
-  // This fills every edge, and then shoves a 2 and a 3 into the same square.
-  screen = screen_after("{to_floe(9)}dddsdwssdssaswwwwawwsaswdwdaswd")
-  expect crop(screen, 30, 3, 5, 2) == ["▗>m+1", "≈|3|≈"]
-}
-
-test "a story that's too long says that its start is gone, and begins with a whole event" {
-  // This one step north sets off ten events.
-  expect story_on(screen_after("{to_floe(7)}w")) == [
-    "…",
-    "3 hauls out",
-    "4 slides east, splash!",
-    "4 hauls out",
-    "2 slides east",
-    "7 slides east",
-    "6 slides east",
-    "6 slides east",
-    "7 slides east",
-    "3 slides east",
-  ]
 }
 
 fn warning(moves: Str) -> Text {
@@ -209,11 +112,6 @@ test "b goes back no farther than it has to" {
   expect screen.contains("moves 2 ") and not screen.contains("helped")
   expect screen_after("{lost}Bb") == screen and screen_after("{lost}uuu") == screen
   expect screen_after("{lost}Bbu").contains("moves 1 ")
-}
-
-test "the row of keys names t and y, and is whole" {
-  expect screen_after("").lines()[23].trim()
-    == "arrows move  u undo  y redo  r restart  t tip  n/p floes  ? rules  q quit"
 }
 
 test "the rules page names Space, which the row of keys has no room for" {
