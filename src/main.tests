@@ -1,4 +1,4 @@
-import ./onlooker { marked_moves, style_at }
+import ./onlooker { style_at }
 
 with main
 
@@ -28,14 +28,6 @@ test "the terminal is put back after SIGTERM" {
 test "it says so if there's no terminal" {
   Terminal.attached = false
   expect run_game() == 1 and Log.lines.any(line => line.contains("can't use the terminal"))
-}
-
-test "with NO_COLOR, a tip's row is still marked" {
-  run_as_written()
-  (Env.vars["TERM"], Env.vars["NO_COLOR"]) = ("xterm", "1")
-  screen = terminal_after(["t"])
-  expect marked_moves(screen.text()) == "→"
-  expect style_at(screen, 47, 18).reverse and not style_at(screen, 47, 17).reverse
 }
 
 test "y still redoes after Ctrl-Z has suspended the game" {

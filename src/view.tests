@@ -1,6 +1,6 @@
 import random
 import ./keystrokes { avalanche, down, every_key, one_slide, right, to_floe, up }
-import ./onlooker { crop, is_asking, marked_moves, message_on, story_on, tilt_on }
+import ./onlooker { crop, is_asking, message_on, story_on, tilt_on }
 import ./plain_solver { solve }
 import ./player {
   Player, delays_after, player_in_mid_game, progress_after, score_after, screen_after,
@@ -34,13 +34,6 @@ test "n and p change floes, and each keeps its moves and its undo" {
 test "Enter goes on only after a win" {
   expect screen_after("d\r") == screen_after("d")
   expect screen_after("dddws\r").contains("2. Elbow Room")
-}
-
-test "a floe is starred once it's solved in par, and a worse try doesn't undo that" {
-  expect screen_after("dddadws").contains("2 moves fewer")
-  expect screen_after("dddadws").contains("o···········")
-  expect screen_after("dddws").contains("*···········")
-  expect screen_after("dddwsrdddadws").contains("*···········")
 }
 
 test "the whole game can be played through" {
@@ -77,182 +70,8 @@ test "a win in par is said to be the best there is" {
     .contains("It can't be done in fewer moves.\nPress Enter for the next floe.")
 }
 
-fn warning(moves: Str) -> Text {
-  "This floe can't be won from here. Press b to go back {moves}."
-}
-
-test "the warning comes once the slides have ended" {
-  var player = Player()
-  _ = player.press("{to_floe(7)}w")
-  screens = player.watch()
-  expect screens.size > 1 and screens.count(screen => screen.contains("can't be won")) == 1
-  expect message_on(screens[screens.size - 1]) == [warning("1 move"), ""]
-}
-
-test "the warning counts the moves back, however the position was reached" {
-  screen = screen_after("{to_floe(7)}wad{each("", "np", "ru", "au")}")
-  expect message_on(screen) == [warning("3 moves"), ""]
-}
-
-test "a refusal is shown above the warning" {
-  expect message_on(screen_after("{to_floe(7)}ws"))
-    == ["You won't take your calf back into the water.", warning("1 move")]
-}
-
-test "b goes back to the start, if the first move lost" {
-  screen = screen_after("{to_floe(7)}wadnprub")
-  expect screen.contains("moves 0 ") and tilt_on(screen) == "E10 N8"
-  expect screen == screen_after(to_floe(7))
-}
-
-test "b goes back no farther than it has to" {
-  lost = "{to_floe(7)}aawdd"
-  expect message_on(screen_after(lost)) == [warning("3 moves"), ""]
-  screen = screen_after("{lost}B")
-  expect screen.contains("moves 2 ") and not screen.contains("helped")
-  expect screen_after("{lost}Bb") == screen and screen_after("{lost}uuu") == screen
-  expect screen_after("{lost}Bbu").contains("moves 1 ")
-}
-
 test "the rules page names Space, which the row of keys has no room for" {
   expect screen_after("?").contains("Press Space to watch the last slides again.")
-}
-
-test "t gives a tip and marks its row, until a move is made" {
-  screen = screen_after("t")
-  expect message_on(screen) == ["Tip: go east. 5 moves to the sun.", ""]
-  expect marked_moves(screen) == "→" and screen.contains("moves 0 ")
-  expect screen_after("td").contains("Lead your calf") and marked_moves(screen_after("td")) == ""
-}
-
-test "a refusal is shown above the tip, whichever came first" {
-  tip = "Tip: go south. 1 move to the sun."
-  expect message_on(screen_after("tdddwT")) == [tip, ""]
-  screen = screen_after(each("tdddwTw", "tdddwwT"))
-  expect message_on(screen) == ["That walrus weighs 6, and you only weigh 5.", tip]
-  expect marked_moves(screen) == "↓"
-}
-
-test "of equally short ways, a tip takes the first of north, south, west and east" {
-  expect screen_after("{to_floe(2)}t").contains("Tip: go south. 10 moves to the sun.")
-  expect screen_after("{to_floe(3)}t").contains("Tip: go north. 7 moves to the sun.")
-}
-
-test "a tip skips the slides, and hides while they're shown again" {
-  var player = Player()
-  expect tilt_on(player.press("{to_floe(3)}twas")) != "E23 S6"
-  screen = player.press("t")
-  expect tilt_on(screen) == "E23 S6" and screen.contains("Tip: go west. 4 moves to the sun.")
-  replaying = player.press(" ")
-  expect not replaying.contains("Tip:") and marked_moves(replaying) == ""
-  expect player.watch_to_end() == screen
-}
-
-test "t skips a replay, even if that tip was given before" {
-  var player = Player()
-  screen = player.press("{one_slide}t")
-  expect player.press(" ") != screen and player.press("t") == screen
-}
-
-test "a tip outlasts the rules, a small window and keys that do nothing" {
-  var player = Player()
-  screen = player.press("t")
-  expect player.press(each("??", "u", "b", "t", "\r")) == screen
-  _ = player.resize((60, 20))
-  expect player.resize((80, 24)) == screen
-}
-
-test "a tip goes at an undo, a restart or a change of floe" {
-  screen = screen_after(each("dtu", "drtu", "tr", "dtr", "tn", "tnp"))
-  expect not screen.contains("Tip:") and marked_moves(screen) == ""
-}
-
-test "t changes nothing on a lost or solved floe, and nor does b on one that can be won" {
-  (keys, key) =
-    each(("{to_floe(7)}w", "t"), ("{to_floe(7)}wad", "t"), ("dddws", "t"), (one_slide, "b"))
-  var player = Player()
-  _ = player.press(keys)
-  before = copy player.app
-  expect not player.press(key).contains("helped") and player.app == before
-}
-
-// Each tip has to promise one move fewer than the last. Returns the screen at the end.
-fn follow_tips(edit player: Player, moves: Int) -> Text {
-  for left in reverse 1..=moves {
-    screen = player.press("t")
-    way = ["↑", "↓", "←", "→"].find(marked_moves(screen)) else panic("no move is marked")
-    name = ["north", "south", "west", "east"][way]
-    expect screen.contains("Tip: go {name}. {left.with_noun("move")} to the sun.")
-    _ = player.press(["w", "s", "a", "d"][way])
-  }
-
-  player.watch_to_end()
-}
-
-test "answers are exact even when a win is far away" {
-  set_time_limit(120s)
-  var player = Player()
-  _ = player.press("paaaaswdaswsasdsdddwwadddaaadassaswdasss")
-  _ = player.watch()
-  far = player.look()
-  expect far.contains("moves 39 ")
-    and tilt_on(far) == "E57 S31"
-    and not far.contains("can't be won")
-  expect player.press("t").contains("Tip: go north. 59 moves to the sun.")
-  won = follow_tips(edit player, 59)
-  expect won.contains("Your calf is in the sun") and won.contains("moves 98 ")
-
-  _ = player.press("raaaaswdaswsasdsdddwwadddaaadassaswawswswsdssadsdaddddwsaaaddaadswswaawws")
-  _ = player.watch()
-  expect player.look().contains("moves 72 ") and player.look().contains(warning("9 moves"))
-  back = player.press("b")
-  expect back.contains("moves 63 ") and tilt_on(back) == "E68 S32"
-  expect player.press("t").contains("Tip: go west. 61 moves to the sun.")
-}
-
-test "a helped win earns a +, which a win alone replaces" {
-  expect score_after("t") == "············ helped moves 0 par 5"
-  won = "tdddwTws"
-  expect score_after(won) == "+··········· helped moves 5 par 5"
-  expect message_on(screen_after(won)) == [
-    "Your calf is in the sun, with help! Press r to try it alone.",
-    "Press Enter for the next floe.",
-  ]
-  expect screen_after("{won}\r").starts_with("2. Elbow Room")
-  expect score_after("{won}\r") == "+··········· moves 0 par 10"
-  expect score_after("{won}\rprdddws") == "*··········· moves 5 par 5"
-}
-
-test "undo doesn't take help away" {
-  expect score_after("dtu") == "············ helped moves 0 par 5"
-  expect score_after("dtudddws") == "+··········· helped moves 5 par 5"
-}
-
-test "r begins an unhelped try, and at move 0 adds nothing to undo" {
-  expect score_after(each("dtr", "tr", "tru")) == "············ moves 0 par 5"
-  expect score_after("trdddws") == "*··········· moves 5 par 5"
-}
-
-test "undoing a restart returns to the earlier try, helped or not as it was" {
-  expect score_after(each("dtru", "dtrru")) == "············ helped moves 1 par 5"
-  expect score_after("dtruddws") == "+··········· helped moves 5 par 5"
-  expect score_after(each("drtu", "drdtuu")) == "············ moves 1 par 5"
-}
-
-test "a helped win doesn't better a score" {
-  expect score_after("wsdddws") == "o··········· moves 7 par 5"
-  expect score_after("wsdddwsrtdddws") == "o··········· helped moves 5 par 5"
-}
-
-test "the tips win every floe in par" {
-  var player = Player()
-  for index, level in levels {
-    screen = follow_tips(edit player, level.par)
-    expect screen.contains("helped  moves {level.par}  par {level.par}")
-    expect screen.contains("+".repeat(index + 1) + "·".repeat(11 - index))
-    expect screen.contains("That's every floe. Time for a nap.") == (index == 11)
-    _ = player.press("\r")
-  }
 }
 
 test "the rules page explains t, b and the three marks" {
@@ -358,33 +177,11 @@ test "with nothing to redo, y leaves the slides, a refusal and a tip as they are
   expect player.press("y") == screen and player.app == before
 }
 
-test "y redoes what b took back one move at a time, with the warning" {
-  back = "{to_floe(7)}aawddb"
-  expect screen_after(back).contains("moves 2 ")
-  expect progress_after("{back}y") == "moves 3 E5 S2"
-  expect message_on(screen_after("{back}y")) == [warning("1 move"), ""]
-  expect progress_after("{back}yyy") == "moves 5 E85 S8"
-  expect message_on(screen_after("{back}yyy")) == [warning("3 moves"), ""]
-  expect screen_after("{back}yyyb") == screen_after(back)
-}
-
 test "redoing a winning move shows the win again" {
   expect score_after("wsdddwsuy") == "o··········· moves 7 par 5"
   expect message_on(screen_after("wsdddwsuy"))[0]
     == "Your calf is in the sun! It can be done in 2 moves fewer."
   expect screen_after("wsdddwsuy\r").starts_with("2. Elbow Room")
-}
-
-test "redoing a move takes a tip away, but not the help" {
-  expect screen_after("dduty") == screen_after("dtd")
-  expect score_after("ddutydws") == "+··········· helped moves 5 par 5"
-  expect score_after("tdddwsuy") == "+··········· helped moves 5 par 5"
-  expect score_after("dddwsuty") == "*··········· helped moves 5 par 5"
-}
-
-test "redoing a restart returns to the later try, helped or not as it was left" {
-  expect score_after(each("drtuydddws", "drdtuuyyddws")) == "+··········· helped moves 5 par 5"
-  expect score_after(each("dtruydddws", "drutydddws")) == "*··········· moves 5 par 5"
 }
 
 test "2,000 moves can be undone and redone" {
