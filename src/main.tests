@@ -1,3 +1,4 @@
+// Starting and stopping. src/play_tests has the tests of all that comes between.
 with main
 
 test "the terminal is put back after SIGTERM" {
