@@ -1,5 +1,6 @@
 // Going from one floe to another, with n, p and Enter.
 import /src/levels { levels }
+import /src/onlooker { score_on }
 import /src/plain_solver { solve }
 import /src/player { screen_after }
 
@@ -12,6 +13,11 @@ test "n and p change floes, and each keeps its moves and its undo" {
 test "Enter goes on only after a win" {
   expect screen_after("d\r") == screen_after("d")
   expect screen_after("dddws\r").contains("2. Elbow Room")
+}
+
+test "Enter goes round from the last floe, and past a solved first one" {
+  screen = screen_after("dddwspasassdawwaddsasassswwddw\r")
+  expect screen.starts_with("2. Elbow Room") and score_on(screen) == "*··········* moves 0 par 10"
 }
 
 test "the whole game can be played through" {

@@ -1,6 +1,6 @@
 // The mark that a win earns, and whether a try is helped through undos, redos and restarts.
-import /src/onlooker { message_on }
-import /src/player { score_after, screen_after }
+import /src/onlooker { message_on, score_on }
+import /src/player { Player, score_after, screen_after }
 
 test "a floe is starred once it's solved in par, and a worse try doesn't undo that" {
   expect screen_after("dddadws").contains("2 moves fewer")
@@ -25,6 +25,13 @@ test "a helped win earns a +, which a win alone replaces" {
 test "a helped win doesn't better a score" {
   expect score_after("wsdddws") == "o··········· moves 7 par 5"
   expect score_after("wsdddwsrtdddws") == "o··········· helped moves 5 par 5"
+}
+
+test "a mark goes from + to o to *, and a helped win on the way costs nothing" {
+  var player = Player()
+  for (keys, mark) in [("tdddws", "+"), ("rwsdddws", "o"), ("rtdddws", "o"), ("rdddws", "*")] {
+    expect score_on(player.press(keys)).starts_with("{mark}··········· ")
+  }
 }
 
 test "undo doesn't take help away" {

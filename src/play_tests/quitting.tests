@@ -2,7 +2,7 @@
 import random
 import /src/keystrokes { every_key, one_slide }
 import /src/main { run_game, terminal_after }
-import /src/onlooker { crop, is_asking, style_at, tilt_on }
+import /src/onlooker { crop, is_asking, progress_on, style_at, tilt_on }
 import /src/player { Player, player_in_mid_game, screen_after }
 
 test "q quits at once when there's nothing to lose" {
@@ -78,6 +78,23 @@ test "the question shows on the rules page, and Esc takes away only the question
   expect is_asking(asked) and crop(asked, 0, 0, 80, 23) == crop(screen_after("d?"), 0, 0, 80, 23)
   expect player.press("\x1b") == screen_after("d?")
   expect player.press("\x1b") == screen_after("d")
+}
+
+test "? doesn't close the rules behind the question, and nor does n" {
+  var player = Player()
+  rules = player.press("d?")
+  asked = player.press("q?")
+  expect is_asking(asked) and crop(asked, 0, 0, 80, 23) == crop(rules, 0, 0, 80, 23)
+  expect player.press("n") == rules and rules.starts_with("Room on the Floe")
+  screen = player.press("?")
+  expect screen.starts_with("1. Hauling Out") and screen.contains("moves 1 ")
+}
+
+test "Alt and y takes the question away and redoes, where y alone would quit" {
+  var player = Player()
+  expect is_asking(player.press("dduq"))
+  screen = player.press("\x1by")
+  expect not player.has_quit() and not is_asking(screen) and progress_on(screen) == "moves 2 W7 S2"
 }
 
 test "a slide waits behind the question, and then gets its full delay" {

@@ -1,7 +1,7 @@
 // How a turn's slides are shown, paced and told, and what a key does meanwhile.
-import /src/keystrokes { avalanche, to_floe }
+import /src/keystrokes { avalanche, one_slide, to_floe }
 import /src/levels { levels }
-import /src/onlooker { story_on }
+import /src/onlooker { progress_on, story_on }
 import /src/player { Player, delays_after, screen_after }
 
 test "slides are shown one square at a time, and told in order" {
@@ -51,6 +51,13 @@ test "space shows the same slides again" {
   first_time = player.watch()
   _ = player.press(" ")
   expect player.watch() == first_time
+}
+
+test "a change of floe ends the slides, and leaves Space nothing to show" {
+  var player = Player()
+  screen = player.press("{one_slide}np ")
+  expect progress_on(screen) == "moves 3 E23 S6" and story_on(screen).is_empty()
+  expect player.wait() is none
 }
 
 test "a key that's pressed during a slide acts as it would have afterward" {

@@ -2,7 +2,7 @@
 import /src/keystrokes { one_slide, to_floe }
 import /src/levels { levels }
 import /src/main { terminal_after }
-import /src/onlooker { marked_moves, message_on, style_at, tilt_on }
+import /src/onlooker { crop, marked_moves, message_on, style_at, tilt_on }
 import /src/player { Player, screen_after }
 
 // Each tip has to promise one move fewer than the last. Returns the screen at the end.
@@ -39,6 +39,13 @@ test "a refusal is shown above the tip, whichever came first" {
   screen = screen_after(each("tdddwTw", "tdddwwT"))
   expect message_on(screen) == ["That walrus weighs 6, and you only weigh 5.", tip]
   expect marked_moves(screen) == "↓"
+}
+
+test "a tip at the edge of the sea leaves the refusal, and the gauge's row for it" {
+  screen = screen_after("aat")
+  expect screen.contains("moves 1 ")
+  expect message_on(screen) == ["That way is open sea.", "Tip: go east. 6 moves to the sun."]
+  expect crop(screen, 46, 17, 34, 1)[0].trim() == "← open sea"
 }
 
 test "of equally short ways, a tip takes the first of north, south, west and east" {

@@ -49,3 +49,12 @@ test "y redoes what b took back one move at a time, with the warning" {
   expect message_on(screen_after("{back}yyy")) == [warning("3 moves"), ""]
   expect screen_after("{back}yyyb") == screen_after(back)
 }
+
+test "each try keeps its own warning, as a restart is undone and redone" {
+  var player = Player()
+  expect player.press("{to_floe(7)}wadrwb").contains("moves 0 ")
+  undone = player.press("u")
+  expect undone.contains("moves 3 ") and message_on(undone) == [warning("3 moves"), ""]
+  expect player.press("yy").contains("moves 1 ")
+  expect message_on(player.watch_to_end()) == [warning("1 move"), ""]
+}
