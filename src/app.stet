@@ -3,7 +3,7 @@ part proofs/redo
 
 import ./chart { Direction }
 import ./floe { Floe, Refusal }
-import ./game { Game, Position, is_solved, redone, take_turn, undone }
+import ./game { Game, Position, is_won, redone, take_turn, undone }
 import ./levels { Level, levels }
 import ./replay { Replay }
 import ./rulebook { scene }
@@ -86,7 +86,7 @@ pub fn App.new() -> App {
 
 pub fn App.level(self) -> read Level { levels[@current] }
 pub fn App.game(self) -> read Game { @games[@current] }
-pub fn App.is_won(self) -> Bool { is_solved(@game().now.floe) }
+pub fn App.is_won(self) -> Bool { is_won(@game().now.floe) }
 
 pub fn App.is_sliding(self) -> Bool {
   claim result == (@replay is some(replay) and replay.shown != replay.turn.shifts)
@@ -127,8 +127,7 @@ fn App.forget_last_move(edit self) { (@refusal, @replay) = (none, none) }
 // A move never waits for the one before it to be shown, so keys can be typed ahead.
 pub fn App.move(edit self, direction: Direction) {
   spec before = (old self).game()
-  spec is_played =
-    not is_solved(before.now.floe) and scene(before.now.floe).refusal(direction) is none
+  spec is_played = not is_won(before.now.floe) and scene(before.now.floe).refusal(direction) is none
   claim terminates
   claim if is_played {
     @game().past == before.past + [before.now]
@@ -147,7 +146,7 @@ pub fn App.move(edit self, direction: Direction) {
   }
 
   // Any win solves the floe, but only one without help sets a score.
-  spec is_win = is_played and is_solved(take_turn(before.now.floe, direction).settled)
+  spec is_win = is_played and is_won(take_turn(before.now.floe, direction).settled)
   claim @solved[@current] == (old @solved[@current] or is_win)
   claim @game().now.is_helped == before.now.is_helped
   claim if is_win and not before.now.is_helped {
@@ -278,7 +277,7 @@ pub fn App.restart(edit self) {
 
 pub fn App.give_tip(edit self) {
   spec before = (old self).game()
-  claim if can_be_won(before.now.floe) and not is_solved(before.now.floe) {
+  claim if can_be_won(before.now.floe) and not is_won(before.now.floe) {
     @tip is not none
       and not @is_sliding()
       and @game().past == before.past
@@ -328,7 +327,7 @@ pub spec fn App.without_question(self) -> App { App { ..self, is_confirming_quit
 // After a win, goes on to the next floe that hasn't been solved, if there is one.
 pub fn App.go_on(edit self) {
   claim terminates
-  claim if is_solved((old self).game().now.floe) and @solved.has(false) {
+  claim if is_won((old self).game().now.floe) and @solved.has(false) {
     not @solved[@current]
   } else {
     self == old self

@@ -32,7 +32,8 @@ pub fn take_turn(before: Floe, direction: Direction) -> Turn {
   Turn { shove, moved, shifts, settled }
 }
 
-pub fn is_solved(floe: Floe) -> Bool {
+// Whether the calf is on the sun now. A floe that has ever been won is called solved.
+pub fn is_won(floe: Floe) -> Bool {
   claim result == (floe.calf.east == 0 and floe.calf.south == 0)
 
   floe.calf == center

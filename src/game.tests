@@ -4,12 +4,12 @@ fn small_game() -> Game {
   Game(picture.read("~ ~ . 2 . # ~\nc~ M~ 3 . . 7 ~\n~ ~ . 4 . . ~", 16))
 }
 
-test "the floe is solved when the calf reaches the middle, and not when its mother does" {
+test "the floe is won when the calf reaches the middle, and not when its mother does" {
   var game = Game(picture.read("c M . . .", 99))
   _ = game.play(:east)
-  expect not is_solved(game.now.floe)
+  expect not is_won(game.now.floe)
   _ = game.play(:east)
-  expect is_solved(game.now.floe) and game.now.moves == 2
+  expect is_won(game.now.floe) and game.now.moves == 2
 }
 
 test "a refused move isn't counted, and leaves nothing to undo" {

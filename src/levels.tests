@@ -1,5 +1,5 @@
 import ./chart { Direction, Spot, all_spots, center }
-import ./game { is_solved }
+import ./game { is_won }
 import ./plain_solver { solve }
 import ./samples { position_after }
 
@@ -26,6 +26,6 @@ test "every slab is symmetrical, so the sun is at its true center" {
 
 test "every detour ends in a win" {
   for index, level in levels {
-    expect level.detours.all(keys => is_solved(position_after(index + 1, keys)))
+    expect level.detours.all(keys => is_won(position_after(index + 1, keys)))
   }
 }

@@ -4,7 +4,7 @@ import random
 import extra/tui
 import ./chart { Direction }
 import ./floe { Floe, Refusal, Shift }
-import ./game { Turn, is_solved, take_turn }
+import ./game { Turn, is_won, take_turn }
 import ./keystrokes { to_floe }
 import ./levels { levels }
 import ./onlooker { crop, expect_board_shows, expect_gauge_shows, marked_moves, style_at, words_in }
@@ -60,7 +60,7 @@ fn Sitting.is_sliding(self) -> Bool { @shifts_shown < @shift_count() }
 
 fn Sitting.move(edit self, direction: Direction) {
   @shifts_shown = @shift_count()
-  if is_solved(@floe()) { return }
+  if is_won(@floe()) { return }
   turn = take_turn(@floe(), direction) catch reason {
     @refusal = reason
     return
@@ -69,7 +69,7 @@ fn Sitting.move(edit self, direction: Direction) {
   (@turn, @refusal, @shifts_shown, @advised_route) = (turn, none, 0, [])
   @steps[@current].push(:move(direction))
   @undone_steps[@current].clear()
-  if not is_solved(@floe()) { return }
+  if not is_won(@floe()) { return }
   if @is_helped() {
     if @marks[@current] == "·" { @marks[@current] = "+" }
   } else if @marks[@current] != "*" {
@@ -124,7 +124,7 @@ fn Sitting.press(edit self, key: Str) {
     " " => @shifts_shown = 0
     "n" | "N" => @visit(@current + 1)
     "p" | "P" => @visit(@current + 11)
-    "\r" if is_solved(@floe()) => {
+    "\r" if is_won(@floe()) => {
       if (@marks + @marks)[@current..].find("·") is some(ahead) { @visit(@current + ahead) }
     }
     else => {}
@@ -181,7 +181,7 @@ fn Sitting.advised(self) -> Direction? {
 }
 
 fn Sitting.message(self) -> Text {
-  if is_solved(@floe()) and not @is_sliding() { return @congratulations() }
+  if is_won(@floe()) and not @is_sliding() { return @congratulations() }
   var rows = List<Text>()
   if @refusal is some(reason) { rows.push(excuse(reason)) }
   undos = if @is_sliding() { 0 } else { @undos_needed() }
@@ -235,7 +235,7 @@ fn Sitting.expect_on_screen(self, edit player: Player) {
     expect style_at(frame, 33 + index, 0).reverse == (index == @current)
   }
 
-  can_move = not is_solved(@floe()) and not @is_sliding()
+  can_move = not is_won(@floe()) and not @is_sliding()
   shifts = if @turn is some(turn) { turn.shifts[..@shifts_shown] } else { [] }
   expect_board_shows(crop(screen, 0, 1, 45, 18).join("\n"), @shown_floe(), shifts)
   expect_gauge_shows(crop(screen, 47, 1, 33, 18).join("\n"), @shown_floe(), can_move)

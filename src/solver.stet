@@ -6,18 +6,18 @@ part proofs/solver
 
 import ./chart { Direction }
 import ./floe { Floe }
-import ./game { is_solved, take_turn }
+import ./game { is_won, take_turn }
 import ./rulebook { scene }
 
 // The first move of a route, and that route's length.
 pub data Tip { way: Direction, moves: Size }
 
-// Whether some series of at most that many moves solves the floe.
+// Whether some series of at most that many moves wins.
 pub spec fn wins_within(floe: Floe, moves: Int) -> Bool {
   decreases moves
 
   if moves < 0 { return false }
-  is_solved(floe)
+  is_won(floe)
     or (moves > 0 and any way: Direction {
       after(floe, way) is some(next) and wins_within(next, moves - 1)
     })
@@ -48,7 +48,7 @@ pub spec fn is_best(floe: Floe, tip: Tip) -> Bool {
 pub proof fn tips_count_down(floe: Floe, tip: Tip, next: Floe, next_tip: Tip) {
   require is_best(floe, tip) and after(floe, tip.way) == next
 
-  claim can_be_won(next) and is_solved(next) == (tip.moves == 1)
+  claim can_be_won(next) and is_won(next) == (tip.moves == 1)
   claim if is_best(next, next_tip) { next_tip.moves == tip.moves - 1 }
 
   is_won_within(next, tip.moves - 1)
@@ -67,7 +67,7 @@ pub fn Solver.new() -> Solver { Solver { is_winnable: Map() } }
 pub fn Solver.can_win(edit self, floe: Floe) -> Bool {
   claim result == can_be_won(floe)
 
-  if is_solved(floe) { return true }
+  if is_won(floe) { return true }
   if @is_winnable.get(floe) is some(answer) { return answer }
   (visits, found) = search(floe, @is_winnable)
   if found is none {
@@ -98,20 +98,16 @@ pub fn Solver.learn(edit self, start: Floe, route: [Direction]) {
   for floe in reverse passed { _ = @can_win(floe) }
 }
 
-// Returns none if the floe is solved or lost.
+// Returns none if the position is won or lost.
 pub fn find_tip(floe: Floe) -> Tip? {
-  claim if result is some(tip) {
-    is_best(floe, tip)
-  } else {
-    is_solved(floe) or not can_be_won(floe)
-  }
+  claim if result is some(tip) { is_best(floe, tip) } else { is_won(floe) or not can_be_won(floe) }
 
-  if is_solved(floe) { return none }
+  if is_won(floe) { return none }
 
   // It can't stop at a position that's merely known to be winnable, which may be the long way
   // round.
   (visits, found) = search(floe, Map())
-  prove if found is some(at) { is_solved(visits.key_at(at)) }
+  prove if found is some(at) { is_won(visits.key_at(at)) }
   proof first_win_is_best(floe, visits, found else visits.size)
   visits.value_at(try found).route
 }
@@ -123,17 +119,17 @@ type Visit { route: Tip, parent: Size? }
 type Visits = Map<Floe, Visit>
 
 // Visits the positions that can follow `start`, nearest first and then in the order of their first
-// moves. Stops at one that's solved or known to be winnable, and returns its place among the
+// moves. Stops at one that's won or known to be winnable, and returns its place among the
 // visits.
 fn search(start: Floe, is_winnable: Map<Floe, Bool>) -> (Visits, Size?) {
-  proved require is_true(is_winnable) and not is_solved(start)
+  proved require is_true(is_winnable) and not is_won(start)
   claim is_traced(start, result.0) and is_in_order(result.0)
   claim is_explored(start, result.0, result.1 else result.0.size)
   claim can_be_won(start) == (result.1 is not none)
   claim if result.1 is some(at) {
     at < result.0.size
       and can_be_won(result.0.key_at(at))
-      and (is_solved(result.0.key_at(at)) or is_winnable.has(result.0.key_at(at)))
+      and (is_won(result.0.key_at(at)) or is_winnable.has(result.0.key_at(at)))
   } else {
     every visited, _ in result.0 { not can_be_won(visited) }
   }
@@ -161,7 +157,7 @@ fn search(start: Floe, is_winnable: Map<Floe, Bool>) -> (Visits, Size?) {
     decreases Size.largest() - at
 
     known = is_winnable.get(visits.key_at(at))
-    if is_solved(visits.key_at(at)) or known == true {
+    if is_won(visits.key_at(at)) or known == true {
       proof is_won_within(visits.key_at(at), 0)
       proof start_can_be_won(start, visits, at)
       return (visits, at)

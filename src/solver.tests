@@ -18,7 +18,7 @@ fn expect_walk_agrees(start: Floe, edit rng: random.Rng) {
     here = turn.settled
     tip = plain_tip(here)
     expect find_tip(here) == tip
-    expect solver.can_win(here) == (is_solved(here) or tip is not none)
+    expect solver.can_win(here) == (is_won(here) or tip is not none)
     walked.push(here)
   }
 }
@@ -39,10 +39,10 @@ test "the solver agrees with a plain search on small random floes" (seed: u64) {
   expect_walk_agrees(start, edit rng)
 }
 
-test "a solved floe isn't lost, and has no tip" {
+test "a won floe isn't lost, and has no tip" {
   var solver = Solver()
-  solved = position_after(1, "dddws")
-  expect solver.can_win(solved) and find_tip(solved) is none
+  won = position_after(1, "dddws")
+  expect solver.can_win(won) and find_tip(won) is none
 }
 
 test "ties go north, south, west, east" {

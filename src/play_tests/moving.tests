@@ -17,4 +17,4 @@ test "a win in par is said to be the best there is" {
     .contains("It can't be done in fewer moves.\nPress Enter for the next floe.")
 }
 
-test "a solved floe takes no more moves" { expect screen_after("dddwsa") == screen_after("dddws") }
+test "a won floe takes no more moves" { expect screen_after("dddwsa") == screen_after("dddws") }

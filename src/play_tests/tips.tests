@@ -82,7 +82,7 @@ test "a tip goes at an undo, a restart or a change of floe" {
   expect not screen.contains("Tip:") and marked_moves(screen) == ""
 }
 
-test "t changes nothing on a lost or solved floe, and nor does b on one that can be won" {
+test "t changes nothing on a lost or won floe, and nor does b on one that can be won" {
   (keys, key) =
     each(("{to_floe(7)}w", "t"), ("{to_floe(7)}wad", "t"), ("dddws", "t"), (one_slide, "b"))
   var player = Player()

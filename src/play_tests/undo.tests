@@ -119,7 +119,7 @@ test "no key but a move or r forgets what there is to redo" {
   }
 }
 
-test "a move key on a solved floe forgets nothing" {
+test "a move key on a won floe forgets nothing" {
   expect screen_after("dddwsrwuuayy") == screen_after("dddwsrw")
 }
 

@@ -61,11 +61,10 @@ spec fn is_expanded(visits: Visits, i: Int) -> Bool {
 // Every move has been tried from the start, and from each visit before `end` that isn't lost.
 spec fn is_explored(start: Floe, visits: Visits, end: Int) -> Bool {
   0 <= end <= visits.size
-    and not is_solved(start)
+    and not is_won(start)
     and every way: Direction { has_reached(visits, after(start, way), 4 + Int(way)) }
     and every i in 0..end {
-      not is_solved(visits.key_at(i))
-        and (is_expanded(visits, i) or not can_be_won(visits.key_at(i)))
+      not is_won(visits.key_at(i)) and (is_expanded(visits, i) or not can_be_won(visits.key_at(i)))
     }
 }
 
@@ -221,11 +220,11 @@ proof fn all_are_lost(start: Floe, visits: Visits) {
 
 proof fn first_win_is_best(start: Floe, visits: Visits, end: Int) {
   require is_explored(start, visits, end) and is_in_order(visits) and is_traced(start, visits)
-  claim if end < visits.size and is_solved(visits.key_at(end)) {
+  claim if end < visits.size and is_won(visits.key_at(end)) {
     is_best(start, visits.value_at(end).route)
   }
 
-  if end < visits.size and is_solved(visits.key_at(end)) {
+  if end < visits.size and is_won(visits.key_at(end)) {
     route_wins(start, visits, end, 0)
     no_first_move_is_missed(start, visits, end, visits.value_at(end).route.moves)
     no_first_move_is_missed(start, visits, end, visits.value_at(end).route.moves - 1)
