@@ -5,6 +5,7 @@ import ./chart { Direction }
 import ./floe { Floe, Refusal }
 import ./game { Game, Position, is_won, redone, take_turn, undone }
 import ./levels { Level, levels }
+import ./record { Best, Record }
 import ./replay { Replay }
 import ./rulebook { scene }
 import ./solver { Tip, can_be_won, find_tip, is_best }
@@ -12,80 +13,66 @@ import ./solver { Tip, can_be_won, find_tip, is_best }
 pub type LevelIndex = Int where 0 <= it < levels.size
 
 pub type App {
-  games: List<Game>,  // one for each level, so that leaving a floe loses nothing
+  pub readonly records: List<Record>,  // one for each level, so that leaving a floe loses nothing
   pub readonly current: LevelIndex = 0,
-  pub readonly solved: List<Bool>,  // whether each level has been won, with help or without
-  pub readonly best: List<Size?>,   // the fewest moves in which each has been won without help
   pub readonly refusal: Refusal? = none,
   pub readonly replay: Replay? = none,  // of the latest move
   pub readonly tip: Tip? = none,
   pub is_reading_rules: Bool = false,
   pub is_confirming_quit: Bool = false,
-} where games.size == levels.size and solved.size == levels.size and best.size == levels.size
+} where records.size == levels.size
   // A replay is never left over from another position.
-  claim if @replay is some(replay) { replay.turn.settled == @games[@current].now.floe }
+  claim if @replay is some(replay) { replay.turn.settled == @records[@current].game.now.floe }
 
   // Nor is a tip, and none is had without the try being helped.
   claim if @tip is some(tip) {
-    is_best(@games[@current].now.floe, tip) and @games[@current].now.is_helped
+    is_best(@records[@current].game.now.floe, tip) and @records[@current].game.now.is_helped
   }
-
-  // Only a solved floe has a score.
-  claim every i in 0..levels.size { @best[i] is none or @solved[i] }
 
   // Play on one floe leaves the others as they were.
   claim every method {
-    every i in 0..levels.size {
-      i == old @current
-        or (@games[i] == (old @games)[i]
-          and @best[i] == (old @best)[i]
-          and @solved[i] == (old @solved)[i])
-    }
+    every i, before in old @records { i == old @current or @records[i] == before }
   }
 
-  claim every method except [move, undo, redo, go_back, restart, give_tip] { @games == old @games }
+  claim every method except [move, undo, redo, go_back, restart, give_tip] {
+    @records == old @records
+  }
   claim every method except [change_floe, go_on] { @current == old @current }
-  claim every method except [move] { @best == old @best and @solved == old @solved }
+  claim every method except [move] {
+    every i, before in old @records { @records[i].best == before.best }
+  }
 
   // A solved floe stays solved.
   claim every method {
-    every i, was_solved in old @solved {
-      if was_solved { @solved[i] }
+    every i, before in old @records {
+      if before.best is not :unsolved { @records[i].best is not :unsolved }
     }
   }
 
   // Nothing that's done in a helped try earns a score, or costs one.
   claim every method {
-    if (old @games)[old @current].now.is_helped { @best == old @best }
+    if (old @records)[old @current].game.now.is_helped {
+      every i, before in old @records { @records[i].best.score() == before.best.score() }
+    }
   }
 
   // A best score is never lost or made worse.
   claim every method {
-    every i, before in old @best {
-      if before is some(moves) { @best[i] is some(fewest) and fewest <= moves }
+    every i, before in old @records {
+      if before.best is :alone(moves) { @records[i].best is :alone(fewest) and fewest <= moves }
     }
   }
 
 pub fn App.new() -> App {
-  claim every i, game in result.games {
-    game.start == levels[i].floe()
-      and game.now.moves == 0
-      and game.past.is_empty()
-      and game.future.is_empty()
-  }
+  claim every i, record in result.records { record.game.start == levels[i].floe() }
+  claim result.is_untouched()
 
-  claim every score in result.best { score is none }
-  claim not result.solved.has(true)
-
-  App {
-    games: levels.map(level => Game(level.floe(), level.solver())),
-    solved: List.filled(levels.size, false),
-    best: List.filled(levels.size, none),
-  }
+  App { records: levels.map(level => Record { game: Game(level.floe(), level.solver()) }) }
 }
 
 pub fn App.level(self) -> read Level { levels[@current] }
-pub fn App.game(self) -> read Game { @games[@current] }
+pub fn App.game(self) -> read Game { @records[@current].game }
+fn App.best(self) -> Best { @records[@current].best }
 pub fn App.is_won(self) -> Bool { is_won(@game().now.floe) }
 
 pub fn App.is_sliding(self) -> Bool {
@@ -96,7 +83,7 @@ pub fn App.is_sliding(self) -> Bool {
 
 // While a slide is being shown, this is behind the game.
 pub fn App.shown_floe(self) -> read Floe {
-  claim @is_sliding() or result == @games[@current].now.floe
+  claim @is_sliding() or result == @records[@current].game.now.floe
   claim if @replay is some(replay) {
     scene(result) == scene(replay.turn.moved).after_all(replay.shown)
   }
@@ -147,28 +134,24 @@ pub fn App.move(edit self, direction: Direction) {
 
   // Any win solves the floe, but only one without help sets a score.
   spec is_win = is_played and is_won(take_turn(before.now.floe, direction).settled)
-  claim @solved[@current] == (old @solved[@current] or is_win)
+  spec best_before = (old self).best()
+  claim (@best() is :unsolved) == (best_before is :unsolved and not is_win)
   claim @game().now.is_helped == before.now.is_helped
   claim if is_win and not before.now.is_helped {
-    @best[@current] == min(old @best[@current] else @game().now.moves, @game().now.moves)
+    @best().score() == min(best_before.score() else @game().now.moves, @game().now.moves)
   } else {
-    @best == old @best
+    @best().score() == best_before.score()
   }
 
   if edit @replay is some(replay) { replay.finish() }
   if @is_won() { return }
-  turn = @games[@current].play(direction) catch refusal {
+  turn = @records[@current].game.play(direction) catch refusal {
     @refusal = refusal
     return
   }
 
   (@refusal, @replay, @tip) = (none, Replay(turn), none)
-  if not @is_won() { return }
-  @solved[@current] = true
-  if not @game().now.is_helped {
-    moves = @game().now.moves
-    @best[@current] = min(@best[@current] else moves, moves)
-  }
+  if @is_won() { @records[@current].best = @best().after_win(@game().now) }
 }
 
 pub fn App.undo(edit self) {
@@ -182,7 +165,7 @@ pub fn App.undo(edit self) {
   }
 
   @forget_last_move()
-  if @games[@current].undo() { @tip = none }
+  if @records[@current].game.undo() { @tip = none }
 }
 
 // A win that's redone was marked when it was first played.
@@ -210,8 +193,8 @@ pub fn App.redo(edit self) {
     }
   }
 
-  if not @games[@current].redo() { return }
-  turn = @games[@current].last_turn()
+  if not @records[@current].game.redo() { return }
+  turn = @records[@current].game.last_turn()
   (@refusal, @replay, @tip) = (none, turn.map(played => Replay(played)), none)
 }
 
@@ -272,7 +255,7 @@ pub fn App.restart(edit self) {
 
   @forget_last_move()
   @tip = none
-  @games[@current].restart()
+  @records[@current].game.restart()
 }
 
 pub fn App.give_tip(edit self) {
@@ -290,7 +273,7 @@ pub fn App.give_tip(edit self) {
 
   if @is_won() or @game().now.lost_moves > 0 { return }
   if edit @replay is some(replay) { replay.finish() }
-  @games[@current].accept_help()
+  @records[@current].game.accept_help()
   if @tip is none { @tip = find_tip(@game().now.floe) }
 }
 
@@ -303,23 +286,26 @@ pub fn App.change_floe(edit self, step: Int) {
   @current = (@current + step).floor_mod(levels.size)
 }
 
-pub fn App.is_all_solved(self) -> Bool { not @solved.has(false) }
+pub fn App.is_all_solved(self) -> Bool { @records.all(record => record.best is not :unsolved) }
 
 // Whether no floe has a mark, a move, or anything to undo or redo.
 pub spec fn App.is_untouched(self) -> Bool {
-  every i, game in @games {
-    not @solved[i]
-      and @best[i] is none
-      and game.now.moves == 0
-      and game.past.is_empty()
-      and game.future.is_empty()
+  every record in @records {
+    record.best is :unsolved
+      and record.game.now.moves == 0
+      and record.game.past.is_empty()
+      and record.game.future.is_empty()
   }
 }
 
 pub fn App.has_play_to_lose(self) -> Bool {
   claim result == not @is_untouched()
 
-  @solved.has(true) or @games.any(game => not game.past.is_empty() or not game.future.is_empty())
+  @records.any(record => {
+    record.best is not :unsolved
+      or not record.game.past.is_empty()
+      or not record.game.future.is_empty()
+  })
 }
 
 pub spec fn App.without_question(self) -> App { App { ..self, is_confirming_quit: false } }
@@ -327,15 +313,15 @@ pub spec fn App.without_question(self) -> App { App { ..self, is_confirming_quit
 // After a win, goes on to the next floe that hasn't been solved, if there is one.
 pub fn App.go_on(edit self) {
   claim terminates
-  claim if is_won((old self).game().now.floe) and @solved.has(false) {
-    not @solved[@current]
+  claim if is_won((old self).game().now.floe) and @records.any(record => record.best is :unsolved) {
+    @best() is :unsolved
   } else {
     self == old self
   }
 
   if not @is_won() or @is_all_solved() { return }
-  spec unsolved = @solved.find(false) else 0
-  while @solved[@current] {
+  spec unsolved = @records.find_where(record => record.best is :unsolved) else 0
+  while @best() is not :unsolved {
     decreases (unsolved - @current).floor_mod(levels.size)
 
     @change_floe(1)

@@ -188,14 +188,10 @@ fn draw_title(edit frame: Frame, app: App) {
   frame.put(columns - score.size, 0, score, Style {})
 
   // A mark for each floe, ending where the board does.
-  for index, is_solved in app.solved {
-    mark = match app.best[index] {
-      some(moves) => if moves == levels[index].par { "*" } else { "o" }
-      none => if is_solved { "+" } else { "·" }
-    }
-
-    style = Style { color: if is_solved { :yellow } else { :usual }, reverse: index == app.current }
-
+  for index, record in app.records {
+    mark = words.mark(record.best, levels[index].par)
+    color: Color = if record.best is :unsolved { :usual } else { :yellow }
+    style = Style { color, reverse: index == app.current }
     frame.put(board.columns - levels.size + index, 0, mark, style)
   }
 }

@@ -1,6 +1,7 @@
 // How the game's events are put to the player.
 import ./chart { Direction }
 import ./floe { Floe, Refusal, Shift, mother_weight }
+import ./record { Best }
 import ./solver { Tip }
 import ./tilt { Tilt }
 
@@ -9,6 +10,14 @@ pub table arrow(direction: Direction) -> Str {
   :south => "↓"
   :west  => "←"
   :east  => "→"
+}
+
+pub fn mark(best: Best, par: Size) -> Str {
+  match best {
+    :unsolved => "·"
+    :with_help => "+"
+    :alone(moves) => if moves == par { "*" } else { "o" }
+  }
 }
 
 // As in "E12  N3  ", which is always nine columns wide.
