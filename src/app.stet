@@ -183,13 +183,14 @@ pub fn App.redo(edit self) {
 
   // It only ever goes where a restart or one move would, and shows that move from its start.
   claim if not before.future.is_empty() {
-    if @game().now.last_move is some(way) {
-      @replay is some(replay)
+    if @game().now.begins_try() {
+      @replay is none and @game().now.floe == before.start
+    } else {
+      @game().now.last_move is some(way)
+        and @replay is some(replay)
         and replay.turn == take_turn(before.now.floe, way)
         and replay.shown.is_empty()
         and @game().now.moves == before.now.moves + 1
-    } else {
-      @replay is none and @game().now.floe == before.start and @game().now.moves == 0
     }
   }
 
@@ -214,7 +215,7 @@ pub fn App.go_back(edit self) {
   claim is_kept_to_redo(before, @game().future, before.now.lost_moves)
 
   // It goes far enough, and takes back no move that could have been kept.
-  claim @game().now.moves == 0 or can_be_won(@game().now.floe)
+  claim @game().now.begins_try() or can_be_won(@game().now.floe)
   claim every i, position in before.past { i <= kept or not can_be_won(position.floe) }
 
   undos = @game().now.lost_moves
@@ -248,8 +249,9 @@ spec fn is_kept_to_redo(before: Game, future: [Position], undos: Int) -> Bool {
 
 pub fn App.restart(edit self) {
   spec before = (old self).game()
-  claim @game().now.floe == before.start and @game().now.moves == 0
-  claim @game().past == if before.now.moves > 0 { before.past + [before.now] } else { before.past }
+  claim @game().now.floe == before.start and @game().now.begins_try()
+  claim @game().past
+    == if before.now.begins_try() { before.past } else { before.past + [before.now] }
   claim not @game().now.is_helped
   claim @game().future.is_empty()
 
@@ -266,7 +268,7 @@ pub fn App.give_tip(edit self) {
       and @game().past == before.past
       and @game().now == Position { ..before.now, is_helped: true }
   } else {
-    before.now.moves == 0 or self == old self
+    before.now.begins_try() or self == old self
   }
 
   claim @game().future == before.future
@@ -292,7 +294,7 @@ pub fn App.is_all_solved(self) -> Bool { @records.all(record => record.best is n
 pub spec fn App.is_untouched(self) -> Bool {
   every record in @records {
     record.best is :unsolved
-      and record.game.now.moves == 0
+      and record.game.now.begins_try()
       and record.game.past.is_empty()
       and record.game.future.is_empty()
   }

@@ -47,14 +47,23 @@ pub data Position {
   last_move: Direction? = none,  // the one that led here, unless this begins a try
 }
 
+// A try is the play from a floe's first position, which is reached at the outset or by a restart.
+pub fn Position.begins_try(self) -> Bool {
+  claim result == (@moves == 0)
+
+  @moves == 0
+}
+
 // Undoing a move keeps the try's help. Undoing a restart returns to the earlier try as it was.
 pub spec fn undone(now: Position, last: Position) -> Position {
-  if now.moves == 0 { last } else { Position { ..last, is_helped: now.is_helped } }
+  undoes_restart = now.begins_try()
+  if undoes_restart { last } else { Position { ..last, is_helped: now.is_helped } }
 }
 
 // Redoing a move keeps the try's help. Redoing a restart returns to the later try as it was left.
 pub spec fn redone(now: Position, next: Position) -> Position {
-  if next.moves == 0 { next } else { Position { ..next, is_helped: now.is_helped } }
+  redoes_restart = next.begins_try()
+  if redoes_restart { next } else { Position { ..next, is_helped: now.is_helped } }
 }
 
 pub type Game {
@@ -66,10 +75,14 @@ pub type Game {
 }
   claim every method { @start == old @start }
 
-  // This is why a restart has nothing to do when no moves have been made.
-  claim @now.moves > 0 or @now.floe == @start
-  claim every position in @past { position.moves > 0 or position.floe == @start }
-  claim every position in @future { position.moves > 0 or position.floe == @start }
+  // This is why a restart has nothing to do at the start of a try.
+  claim if @now.begins_try() { @now.floe == @start }
+  claim every position in @past {
+    if position.begins_try() { position.floe == @start }
+  }
+  claim every position in @future {
+    if position.begins_try() { position.floe == @start }
+  }
 
   claim counts_lost_moves(@now, @past.last())
   claim every i, position in @past { counts_lost_moves(position, @past.get(i - 1)) }
@@ -82,8 +95,9 @@ pub type Game {
 
 // A position begins a try, or else is where its last move leads from the one before it.
 spec fn follows(position: Position, previous: Position?) -> Bool {
-  way = position.last_move else return position.moves == 0
+  if position.begins_try() { return position.last_move is none }
   previous is some(before)
+    and position.last_move is some(way)
     and position.moves == before.moves + 1
     and solver.after(before.floe, way) == position.floe
 }
@@ -91,7 +105,7 @@ spec fn follows(position: Position, previous: Position?) -> Bool {
 // A position counts one more than the one before it if it can't be won, and otherwise 0. The first
 // position is taken to be one that can.
 spec fn counts_lost_moves(position: Position, previous: Position?) -> Bool {
-  if position.moves == 0 or can_be_won(position.floe) {
+  if position.begins_try() or can_be_won(position.floe) {
     position.lost_moves == 0
   } else {
     previous is some(before) and position.lost_moves == before.lost_moves + 1
@@ -137,16 +151,16 @@ pub fn Game.accept_help(edit self) { @now.is_helped = true }
 
 // Starting again can be undone, like a move.
 pub fn Game.restart(edit self) {
-  claim @now.floe == old @start and @now.moves == 0 and not @now.is_helped
-  claim @past == if old @now.moves > 0 { old @past + [old @now] } else { old @past }
+  claim @now.floe == old @start and @now.begins_try() and not @now.is_helped
+  claim @past == if (old @now).begins_try() { old @past } else { old @past + [old @now] }
   claim @future.is_empty()
 
   first = Position { floe: @start, moves: 0 }
-  if @now.moves > 0 { @go_to(first) } else { (@now, @future) = (first, []) }
+  if @now.begins_try() { (@now, @future) = (first, []) } else { @go_to(first) }
 }
 
 fn Game.go_to(edit self, take next: Position) {
-  proved require next.moves > 0 or next.floe == @start
+  proved require not next.begins_try() or next.floe == @start
   proved require counts_lost_moves(next, @now) and follows(next, @now)
 
   @past.push(replace(edit @now, next))
@@ -165,7 +179,8 @@ pub fn Game.undo(edit self) -> Bool {
   }
 
   var last = @past.pop() else return false
-  if @now.moves > 0 { last.is_helped = @now.is_helped }
+  undoes_restart = @now.begins_try()
+  if not undoes_restart { last.is_helped = @now.is_helped }
   @future.push(replace(edit @now, last))
   true
 }
@@ -182,14 +197,15 @@ pub fn Game.redo(edit self) -> Bool {
   }
 
   var next = @future.pop() else return false
-  if next.moves > 0 { next.is_helped = @now.is_helped }
+  redoes_restart = next.begins_try()
+  if not redoes_restart { next.is_helped = @now.is_helped }
   @past.push(replace(edit @now, next))
   true
 }
 
 // Works out again the turn that led here. Returns none at the start of a try.
 pub fn Game.last_turn(self) -> Turn? {
-  claim (result is none) == (@now.moves == 0)
+  claim (result is none) == @now.begins_try()
   claim if result is some(turn) {
     turn.settled == @now.floe
       and @past.last() is some(before)
@@ -197,7 +213,8 @@ pub fn Game.last_turn(self) -> Turn? {
       and turn == take_turn(before.floe, way)
   }
 
-  direction = try @now.last_move
+  if @now.begins_try() { return none }
+  direction = @now.last_move else panic("a move led here")
   before = @past.last() else panic("a move leaves a position to go back to")
   take_turn(before.floe, direction) catch _ { panic("that move was played from there") }
 }
