@@ -1,5 +1,8 @@
-// Mends what the terminal sends, before the event loop parses it into keys.
+// How the terminal's bytes become keys. `RxvtKeys` mends the bytes, the event loop parses them as
+// `options` says, and `pressed_keys` turns its events into the keys that the game knows.
 import screen_io { ScreenIo }
+import extra/term_ui as ui
+import extra/tui { Event, Key }
 
 // rxvt ends Shift-F11, Shift-F12 and Shift-Find with a $, which the parser takes for the middle of
 // a terminal's reply, so it would swallow the next key. Each becomes that key without Shift, which
@@ -24,4 +27,31 @@ fn without_shift(take sent: List<u8>) -> List<u8> {
   var mended = sent
   for (shifted, plain) in shifted_keys { mended = mended.replace(shifted, plain) }
   mended
+}
+
+// With Alt in use, Esc and a key right behind it would be read as one.
+pub const options = ui.Options { uses_mouse: false, uses_alt: false }
+
+// Returns each key once. Those such as Ctrl-C are left to the event loop.
+pub fn pressed_keys() -> List<Key> {
+  var pressed = List<Key>()
+  ui.on_event(event => {
+    pressed = keys_of(event)
+    not pressed.is_empty()
+  })
+
+  pressed
+}
+
+// Keys that mean the same are made one here, so the rest of the game knows only small letters.
+fn keys_of(event: Event) -> List<Key> {
+  match event {
+    :key(:char(typed), :plain) => [:char(typed.lower_ascii())]
+    :key(:char('h'), :ctrl) => [:backspace]  // as some terminals send it
+    :key(key, :plain) => [key]
+
+    // Alt and a letter arrives as Esc and that letter, but Alt and an arrow may be one event.
+    :key(key, :alt) => [Key.escape] + keys_of(:key(key, :plain))
+    else => []
+  }
 }

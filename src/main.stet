@@ -24,13 +24,9 @@ fn run_on_screen(edit app: App) -> ui.Ending {
 
     with ScreenIo = RxvtKeys {} {
       // `ui.run` would copy the whole undo history at each key.
-      ui.run_without_undo(
-        // With Alt in use, Esc and a key right behind it would be read as one.
-        ui.Options { uses_mouse: false, uses_alt: false },
-        (edit provider) => with ui.View = edit provider {
-          view.show(edit app, screen.size(), palette)
-        },
-      )
+      ui.run_without_undo(keyboard.options, (edit provider) => with ui.View = edit provider {
+        view.show(edit app, screen.size(), palette)
+      })
     }
   })
 

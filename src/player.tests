@@ -3,6 +3,7 @@ import random
 import extra/term_ui as ui
 import extra/tui { Frame }
 import ./app { App }
+import ./keyboard
 import ./keystrokes { avalanche, to_floe }
 import ./onlooker { progress_on, score_on }
 import ./palette { full_color }
@@ -26,7 +27,7 @@ pub fn Player.frame(edit self) -> Frame {
 pub fn Player.look(edit self) -> Text { @frame().text() }
 
 pub fn Player.press(edit self, keys: Str) -> Text {
-  @session.send_keys(keys, uses_alt: false)  // as main does
+  @session.send_keys(keys, uses_alt: keyboard.options.uses_alt)
   @look()
 }
 

@@ -1,10 +1,11 @@
 // What the screen shows, and what each key does.
 import extra/term_ui as ui
-import extra/tui { Color, Event, Frame, Key, Run, Style }
+import extra/tui { Color, Frame, Key, Run, Style }
 import ./app { App }
 import ./board
 import ./chart { Direction }
 import ./gauge
+import ./keyboard
 import ./levels { levels }
 import ./palette { Palette }
 import ./replay { Replay }
@@ -54,7 +55,7 @@ pub fn show(edit app: App, window: (Int, Int), palette: Palette) {
   ui.canvas((edit frame) => draw_centered(edit frame, app, palette))
 
   // This listens in a small window too, or the first key after it's enlarged could be lost.
-  for key in pressed_keys() { handle_key(edit app, key, window) }
+  for key in keyboard.pressed_keys() { handle_key(edit app, key, window) }
   if is_too_small(window) or app.is_reading_rules or app.is_confirming_quit { return }
   show_slides(edit app)
 }
@@ -89,30 +90,6 @@ fn handle_key(edit app: App, key: Key, window: (Int, Int)) {
     if key == :escape { app.is_reading_rules = false }
   } else {
     handle_game_key(edit app, key)
-  }
-}
-
-// Returns each key once. Those such as Ctrl-C are left to the event loop.
-fn pressed_keys() -> List<Key> {
-  var pressed = List<Key>()
-  ui.on_event(event => {
-    pressed = keys_of(event)
-    not pressed.is_empty()
-  })
-
-  pressed
-}
-
-// Keys that mean the same are made one here, so the rest of the view knows only small letters.
-fn keys_of(event: Event) -> List<Key> {
-  match event {
-    :key(:char(typed), :plain) => [:char(typed.lower_ascii())]
-    :key(:char('h'), :ctrl) => [:backspace]  // as some terminals send it
-    :key(key, :plain) => [key]
-
-    // Alt and a letter arrives as Esc and that letter, but Alt and an arrow may be one event.
-    :key(key, :alt) => [Key.escape] + keys_of(:key(key, :plain))
-    else => []
   }
 }
 
