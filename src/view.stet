@@ -25,19 +25,6 @@ const keys_row = rows - 1
 const time_per_square = 90ms
 const time_between_walruses = 400ms
 
-const key_help = [
-  ("arrows", "move"),
-  ("u", "undo"),
-  ("y", "redo"),
-  ("r", "restart"),
-  ("t", "tip"),
-  ("n/p", "floes"),
-  ("?", "rules"),
-  ("q", "quit"),
-]
-
-const quit_question = "Quit? Nothing is saved. Press y to quit, or n to play on."
-
 table keys_for(direction: Direction) -> [Key; 3] {
   :north => [:up, :char('w'), :char('k')]
   :south => [:down, :char('s'), :char('j')]
@@ -125,10 +112,7 @@ fn is_too_small(size: (Int, Int)) -> Bool { size.0 < columns or size.1 < rows }
 
 fn draw_centered(edit frame: Frame, app: App, palette: Palette) {
   if is_too_small((frame.columns, frame.rows)) {
-    request = Run {
-      text: "Please make the window at least {columns} by {rows}, or press q to quit.",
-    }
-
+    request = Run { text: words.window_request(columns, rows) }
     for row, line in tui.wrap([request], frame.columns) { frame.put_row(0, row, line) }
   } else {
     var page = if app.is_reading_rules {
@@ -138,7 +122,10 @@ fn draw_centered(edit frame: Frame, app: App, palette: Palette) {
     }
 
     if app.is_confirming_quit {
-      page.put(0, keys_row, quit_question.pad_end(columns), Style { bold: true, reverse: true })
+      page.put(0, keys_row, words.quit_question.pad_end(columns), Style {
+        bold: true,
+        reverse: true,
+      })
     }
 
     frame.put_frame((frame.columns - columns) / 2, (frame.rows - rows) / 2, page)
@@ -154,15 +141,14 @@ fn draw_game(app: App, palette: Palette) -> Frame {
   if app.replay is some(replay) { draw_story(edit frame, replay) }
   lines = messages(app).flat_map(message => tui.wrap([message], columns))
   for row, line in lines { frame.put_row(0, message_row + row, line) }
-  frame.put_row(0, keys_row, key_help.flat_map(((key, action)) => key_runs(key, action)))
+  frame.put_row(0, keys_row, words.key_help.flat_map(((key, action)) => key_runs(key, action)))
   frame
 }
 
 fn draw_title(edit frame: Frame, app: App) {
   frame.put(0, 0, "{app.current + 1}. {app.level().name}", Style { bold: true })
-  help = if app.game().now.is_helped { "helped  " } else { "" }
-  score = "{help}moves {app.game().now.moves}  par {app.level().par}"
-  frame.put(columns - score.size, 0, score, Style {})
+  progress = words.progress(app.game().now, app.level().par)
+  frame.put(columns - progress.size, 0, progress, Style {})
 
   // A mark for each floe, ending where the board does.
   for index, record in app.records {
@@ -199,7 +185,10 @@ fn draw_story(edit frame: Frame, replay: Replay) {
 
 // Each begins a row.
 fn messages(app: App) -> List<Run> {
-  if app.is_won() and not app.is_sliding() { return [notice(congratulations(app), :yellow)] }
+  if app.is_won() and not app.is_sliding() {
+    text = words.congratulations(app.game().now, app.level().par, app.is_all_solved())
+    return [notice(text, :yellow)]
+  }
 
   var notices = List<Run>()
   if app.refusal is some(reason) { notices.push(notice(words.refusal(reason), :red)) }
@@ -213,27 +202,6 @@ fn messages(app: App) -> List<Run> {
 }
 
 fn notice(text: Str, color: Color) -> Run { Run { text, style: Style { color, bold: true } } }
-
-fn congratulations(app: App) -> Text {
-  spare_moves = app.game().now.moves - app.level().par
-  verdict = if spare_moves == 0 {
-    "It can't be done in fewer moves."
-  } else {
-    "It can be done in {spare_moves.with_noun("move", "moves")} fewer."
-  }
-
-  next = if app.is_all_solved() {
-    "That's every floe. Time for a nap."
-  } else {
-    "Press Enter for the next floe."
-  }
-
-  if app.game().now.is_helped {
-    "Your calf is in the sun, with help! Press r to try it alone.\n{next}"
-  } else {
-    "Your calf is in the sun! {verdict}\n{next}"
-  }
-}
 
 fn key_runs(key: Str, action: Str) -> List<Run> {
   [

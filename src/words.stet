@@ -1,9 +1,27 @@
-// How the game's events are put to the player.
+// How the game's state and events are put to the player.
 import ./chart { Direction }
 import ./floe { Floe, Refusal, Shift, mother_weight }
+import ./game { Position }
 import ./record { Best }
 import ./solver { Tip }
 import ./tilt { Tilt }
+
+pub const key_help = [
+  ("arrows", "move"),
+  ("u", "undo"),
+  ("y", "redo"),
+  ("r", "restart"),
+  ("t", "tip"),
+  ("n/p", "floes"),
+  ("?", "rules"),
+  ("q", "quit"),
+]
+
+pub const quit_question = "Quit? Nothing is saved. Press y to quit, or n to play on."
+
+pub fn window_request(columns: Size, rows: Size) -> Text {
+  "Please make the window at least {columns} by {rows}, or press q to quit."
+}
 
 pub table arrow(direction: Direction) -> Str {
   :north => "↑"
@@ -18,6 +36,10 @@ pub fn mark(best: Best, par: Size) -> Str {
     :with_help => "+"
     :alone(moves) => if moves == par { "*" } else { "o" }
   }
+}
+
+pub fn progress(now: Position, par: Size) -> Text {
+  "{if now.is_helped { "helped  " } else { "" }}moves {now.moves}  par {par}"
 }
 
 // As in "E12  N3  ", which is always nine columns wide.
@@ -52,6 +74,27 @@ pub fn warning(lost_moves: Size) -> Text {
 
 pub fn advice(tip: Tip) -> Text {
   "Tip: go {tip.way.name}. {move_count(tip.moves)} to the sun."
+}
+
+pub fn congratulations(win: Position, par: Size, is_all_solved: Bool) -> Text {
+  spare_moves = win.moves - par
+  verdict = if spare_moves == 0 {
+    "It can't be done in fewer moves."
+  } else {
+    "It can be done in {spare_moves.with_noun("move", "moves")} fewer."
+  }
+
+  next = if is_all_solved {
+    "That's every floe. Time for a nap."
+  } else {
+    "Press Enter for the next floe."
+  }
+
+  if win.is_helped {
+    "Your calf is in the sun, with help! Press r to try it alone.\n{next}"
+  } else {
+    "Your calf is in the sun! {verdict}\n{next}"
+  }
 }
 
 // Like the title's count, this has no commas.
