@@ -6,7 +6,10 @@ import ./game { Turn, take_turn }
 import ./tilt { Grip, Tilt }
 import ./words
 
-pub const columns = 33
+// A forecast can fill its row, so a tip's pointer has a margin to itself, on the left.
+const margin = 1
+const width = 33
+pub const columns = margin + width
 const rows = 18
 
 // The dial has a box that holds every tilt at which sleepers stay put. These say how far its inside
@@ -15,25 +18,25 @@ type Axis { inside: Int, whole: Int }
 const across = Axis { inside: 8, whole: 15 }
 const down = Axis { inside: 3, whole: 5 }
 
-const middle_column = columns / 2
+const middle_column = margin + width / 2
 const middle_row = 1 + down.whole
 const table_row = middle_row + down.whole + 1
 
 const faint = Style { dim: true }
 
 // `floe` is the one that's on the screen. Moves are shown only if the player can make one from it.
-pub fn draw(floe: Floe, shows_moves: Bool, advised: Direction? = none) -> Frame {
+pub fn draw(floe: Floe, shows_moves: Bool, tip_way: Direction? = none) -> Frame {
   var frame = Frame.new((columns, rows))
-  frame.put(0, 0, "Tilt", Style { bold: true })
+  frame.put(margin, 0, "Tilt", Style { bold: true })
   limit = "sleepers slide at {floe.grip}"
   frame.put(columns - limit.size, 0, limit, faint)
   draw_box(edit frame)
 
-  frame.put(0, table_row, "  tilt        then      ends at", faint)
-  frame.put(0, table_row + 1, "● {words.reading(floe.tilt())}", Style { bold: true })
+  frame.put(margin, table_row, "  tilt        then      ends at", faint)
+  frame.put(margin, table_row + 1, "● {words.reading(floe.tilt())}", Style { bold: true })
   if shows_moves {
     for direction in Direction.all {
-      draw_move(edit frame, floe, direction, is_advised: advised == direction)
+      draw_move(edit frame, floe, direction, is_tip: tip_way == direction)
     }
   }
 
@@ -54,23 +57,25 @@ fn draw_box(edit frame: Frame) {
   frame.put(left, middle_row + down.inside + 1, "╰{line}S{line}╯", faint)
 }
 
-pub fn move_row(direction: Direction) -> Int { table_row + 2 + Int(direction) }
-
 // The forecast is the very turn that the key would play.
-fn draw_move(edit frame: Frame, floe: Floe, direction: Direction, is_advised: Bool) {
-  row = move_row(direction)
+fn draw_move(edit frame: Frame, floe: Floe, direction: Direction, is_tip: Bool) {
+  row = table_row + 2 + Int(direction)
   arrow = words.arrow(direction)
   turn = take_turn(floe, direction) catch reason {
-    frame.put(0, row, "{arrow} {words.short_refusal(reason)}", faint)
+    frame.put(margin, row, "{arrow} {words.short_refusal(reason)}", faint)
     return
   }
 
   (outcome, color) = describe(turn)
   ending = if turn.shifts.is_empty() { "" } else { words.reading(turn.settled.tilt()) }
   text = "{arrow} {words.reading(turn.moved.tilt())}   {outcome}"
-  style = Style { color, reverse: is_advised }
-  if is_advised { frame.put(0, row, " ".repeat(columns), style) }
-  frame.put(0, row, text, style)
+  style = Style { color, reverse: is_tip }
+  if is_tip {
+    frame.put(0, row, ">", Style { bold: true })
+    frame.put(margin, row, " ".repeat(width), style)
+  }
+
+  frame.put(margin, row, text, style)
   frame.put(columns - ending.size, row, ending, style)
   draw_mark(edit frame, turn.moved, arrow, Style { color, bold: true })
 }

@@ -2,9 +2,16 @@ import ./onlooker { crop, expect_gauge_shows, squeezed }
 import ./picture
 import ./samples { random_positions }
 
+// Returns the gauge without its margin, which is blank while there's no tip.
+fn text_for(floe: Floe, shows_moves: Bool = true) -> Text {
+  gauge = draw(floe, shows_moves).text()
+  expect crop(gauge, 0, 0, 1, 18).join("").is_blank()
+  crop(gauge, 1, 0, 33, 18).map(line => "{line.trim_end()}").join("\n")
+}
+
 // Returns the gauge's lines for a floe, with runs of spaces made single.
 fn lines_for(drawing: Str, grip: Grip) -> List<Text> {
-  draw(picture.read(drawing, grip), true).text().lines().map(line => squeezed(line))
+  text_for(picture.read(drawing, grip)).lines().map(line => squeezed(line))
 }
 
 test "the table gives the tilt now, and after each move" {
@@ -35,7 +42,7 @@ test "the dial marks a steep move outside its box, and a safe one inside" {
 }
 
 test "a tilt to the northwest is marked toward the dial's N and W, and written that way" {
-  gauge = draw(picture.read("7 . .\n. M .\n. c .", 10), true).text()
+  gauge = text_for(picture.read("7 . .\n. M .\n. c .", 10))
   expect crop(gauge, 0, 0, 33, 18) == [
     "Tilt         sleepers slide at 10",
     "          ↑                      ",
@@ -64,7 +71,7 @@ test "it says when a move would free an edge for a waiting swimmer" {
     crowded = take_turn(crowded, direction).settled
   }
 
-  gauge = draw(crowded, true).text()
+  gauge = text_for(crowded)
   expect gauge.lines().has("← E1    0     haul out  E5    0")
   expect_gauge_shows(gauge, crowded, true)
 }
@@ -72,7 +79,7 @@ test "it says when a move would free an edge for a waiting swimmer" {
 test "the dial and the table give the tilt, and what each move would do" (seed: u64) {
   for position in random_positions(seed) {
     is_at_rest = position.next_shift() is none
-    expect_gauge_shows(draw(position, is_at_rest).text(), position, is_at_rest)
+    expect_gauge_shows(text_for(position, is_at_rest), position, is_at_rest)
   }
 }
 
@@ -80,5 +87,5 @@ test "the steepest floe that there can be still fits the dial and the table" {
   heavy_side = "9 9 9 . ~ ~ ~\n".repeat(3)
   steepest = picture.read("{heavy_side}9 9 9 . M~ c~ ~\n{heavy_side}", each(1, 99))
   expect steepest.tilt().east == -378
-  expect_gauge_shows(draw(steepest, true).text(), steepest, true)
+  expect_gauge_shows(text_for(steepest), steepest, true)
 }

@@ -70,14 +70,9 @@ fn draw_title(edit frame: Frame, app: App) {
 }
 
 fn draw_gauge(edit frame: Frame, app: App) {
-  left = columns - gauge.columns
   can_move = not app.is_won() and not app.is_sliding()
-  frame.put_frame(left, board_row, gauge.draw(app.shown_floe(), can_move, app.tip?.way))
-
-  // A forecast can fill its row, so the pointer goes beside the gauge.
-  if can_move and app.tip is some(tip) {
-    frame.put(left - 1, board_row + gauge.move_row(tip.way), ">", Style { bold: true })
-  }
+  drawn = gauge.draw(app.shown_floe(), can_move, app.tip?.way)
+  frame.put_frame(columns - gauge.columns, board_row, drawn)
 }
 
 // If the story is too long for its rows, an ellipsis takes the place of its first events.
