@@ -109,7 +109,7 @@ pub fn App.watch_again(edit self) {
   if edit @replay is some(replay) { replay.rewind() }
 }
 
-fn App.forget_last_move(edit self) { (@refusal, @replay) = (none, none) }
+fn App.clear_refusal_and_replay(edit self) { (@refusal, @replay) = (none, none) }
 
 // A move never waits for the one before it to be shown, so keys can be typed ahead.
 pub fn App.move(edit self, direction: Direction) {
@@ -164,7 +164,7 @@ pub fn App.undo(edit self) {
     @game() == before
   }
 
-  @forget_last_move()
+  @clear_refusal_and_replay()
   if @records[@current].game.undo() { @tip = none }
 }
 
@@ -255,7 +255,7 @@ pub fn App.restart(edit self) {
   claim not @game().now.is_helped
   claim @game().future.is_empty()
 
-  @forget_last_move()
+  @clear_refusal_and_replay()
   @tip = none
   @records[@current].game.restart()
 }
@@ -283,7 +283,7 @@ pub fn App.give_tip(edit self) {
 pub fn App.change_floe(edit self, step: Int) {
   claim @current == (old @current + step).floor_mod(levels.size)
 
-  @forget_last_move()
+  @clear_refusal_and_replay()
   @tip = none
   @current = (@current + step).floor_mod(levels.size)
 }

@@ -37,6 +37,7 @@ fn list_spots() -> List<Spot> {
   spots
 }
 
+// Tips break ties in this order, and the gauge lists the moves in it.
 pub table Direction | eastward: Int | southward: Int {
   north             | 0             | -1
   south             | 0             | 1

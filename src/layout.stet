@@ -100,7 +100,7 @@ fn messages(app: App) -> List<Run> {
   if not app.is_sliding() {
     lost_moves = app.game().now.lost_moves
     if lost_moves > 0 { notices.push(notice(words.warning(lost_moves), :magenta)) }
-    if app.tip is some(tip) { notices.push(notice(words.advice(tip), :green)) }
+    if app.tip is some(tip) { notices.push(notice(words.tip(tip), :green)) }
   }
 
   if notices.is_empty() { [Run { text: app.level().hint }] } else { notices }

@@ -22,7 +22,7 @@ type Sitting {
   refusal: Refusal? = none,
   turn: Turn? = none,
   shifts_shown: Int = 0,
-  advised_route: List<Direction> = [],
+  tip_route: List<Direction> = [],
 }
 
 // The moves since the floe was last started.
@@ -66,7 +66,7 @@ fn Sitting.move(edit self, direction: Direction) {
     return
   }
 
-  (@turn, @refusal, @shifts_shown, @advised_route) = (turn, none, 0, [])
+  (@turn, @refusal, @shifts_shown, @tip_route) = (turn, none, 0, [])
   @steps[@current].push(:move(direction))
   @undone_steps[@current].clear()
   if not is_won(@floe()) { return }
@@ -78,7 +78,7 @@ fn Sitting.move(edit self, direction: Direction) {
 }
 
 fn Sitting.visit(edit self, index: Int) {
-  (@current, @turn, @refusal, @advised_route) = (index % 12, none, none, [])
+  (@current, @turn, @refusal, @tip_route) = (index % 12, none, none, [])
 }
 
 fn Sitting.undo(edit self) {
@@ -118,7 +118,7 @@ fn Sitting.press(edit self, key: Str) {
       @visit(@current)
     }
     "t" | "T" => if solve(@floe()) is some(route) and not route.is_empty() {
-      (@advised_route, @shifts_shown) = (route, @shift_count())
+      (@tip_route, @shifts_shown) = (route, @shift_count())
       @helped_tries.add(@this_try())
     }
     " " => @shifts_shown = 0
@@ -176,8 +176,8 @@ fn expect_story_tells(story: Str, events: [Text]) {
   expect tui.wrap([tui.Run { text: longer }], 80).size > 2
 }
 
-fn Sitting.advised(self) -> Direction? {
-  if @is_sliding() { none } else { @advised_route.first() }
+fn Sitting.tip_way(self) -> Direction? {
+  if @is_sliding() { none } else { @tip_route.first() }
 }
 
 fn Sitting.message(self) -> Text {
@@ -189,8 +189,8 @@ fn Sitting.message(self) -> Text {
     rows.push("This floe can't be won from here. Press b to go back {in_moves(undos)}.")
   }
 
-  if @advised() is some(way) {
-    rows.push("Tip: go {way.name}. {in_moves(@advised_route.size)} to the sun.")
+  if @tip_way() is some(way) {
+    rows.push("Tip: go {way.name}. {in_moves(@tip_route.size)} to the sun.")
   }
 
   if rows.is_empty() { levels[@current].hint } else { rows.join(" ") }
@@ -239,10 +239,10 @@ fn Sitting.expect_on_screen(self, edit player: Player) {
   shifts = if @turn is some(turn) { turn.shifts[..@shifts_shown] } else { [] }
   expect_board_shows(crop(screen, 0, 1, 45, 18).join("\n"), @shown_floe(), shifts)
   expect_gauge_shows(crop(screen, 47, 1, 33, 18).join("\n"), @shown_floe(), can_move)
-  expect marked_moves(screen) == (@advised().map(way => ["↑", "↓", "←", "→"][Int(way)]) else "")
+  expect marked_moves(screen) == (@tip_way().map(way => ["↑", "↓", "←", "→"][Int(way)]) else "")
   runs = frame.runs()
   for row, way in Direction.all {
-    expect runs[15 + row].any(run => run.style.reverse) == (@advised() == way)
+    expect runs[15 + row].any(run => run.style.reverse) == (@tip_way() == way)
   }
 
   expect_story_tells(words_in(screen, 0, 19, 80, 2), @story())

@@ -28,11 +28,12 @@ pub spec fn wins_by(floe: Floe, way: Direction, moves: Int) -> Bool {
   after(floe, way) is some(next) and wins_within(next, moves - 1)
 }
 
-// Unlike an Int, this has no limit.
-pub spec data Moves { count: Int }
+// `any count: Int` would only cover numbers that fit in 64 bits. Inside a spec type an Int can be
+// of any size, so this lets a claim speak of every series of moves, however long.
+pub spec data UnlimitedMoves { count: Int }
 
 pub spec fn can_be_won(floe: Floe) -> Bool {
-  any moves: Moves { wins_within(floe, moves.count) }
+  any moves: UnlimitedMoves { wins_within(floe, moves.count) }
 }
 
 // The tip wins, no way is shorter, and none that's as short comes earlier.

@@ -72,8 +72,8 @@ pub fn warning(lost_moves: Size) -> Text {
   "This floe can't be won from here. Press b to go back {move_count(lost_moves)}."
 }
 
-pub fn advice(tip: Tip) -> Text {
-  "Tip: go {tip.way.name}. {move_count(tip.moves)} to the sun."
+pub fn tip(given: Tip) -> Text {
+  "Tip: go {given.way.name}. {move_count(given.moves)} to the sun."
 }
 
 pub fn congratulations(win: Position, par: Size, is_all_solved: Bool) -> Text {

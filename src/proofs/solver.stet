@@ -115,7 +115,7 @@ pub proof fn is_won_through(floe: Floe, next: Floe) {
   require leads_to(floe, next)
   claim if can_be_won(next) { can_be_won(floe) }
 
-  prove every moves: Moves {
+  prove every moves: UnlimitedMoves {
     if wins_within(next, moves.count) { can_be_won(floe) }
   } by {
     is_won_within(floe, moves.count + 1)
@@ -207,12 +207,12 @@ proof fn all_are_lost(start: Floe, visits: Visits) {
   claim not can_be_won(start)
   claim every floe, _ in visits { not can_be_won(floe) }
 
-  prove every moves: Moves { not wins_within(start, moves.count) } by {
+  prove every moves: UnlimitedMoves { not wins_within(start, moves.count) } by {
     no_first_move_is_missed(start, visits, visits.size, moves.count)
   }
 
   prove every floe, visit in visits { not can_be_won(floe) } by {
-    prove every moves: Moves { not wins_within(floe, moves.count) } by {
+    prove every moves: UnlimitedMoves { not wins_within(floe, moves.count) } by {
       no_win_is_missed(start, visits, visits.size, floe, rank(visit), moves.count)
     }
   }
