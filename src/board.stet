@@ -10,6 +10,13 @@ const square_rows = 2
 pub const columns = (2 * sea_reach + 1) * square_columns
 pub const rows = (2 * sea_reach + 1) * square_rows
 
+// How deeply ice is shaded, where 0 is nearly white. Level ice has some shade, so that the high
+// side can be paler. At the tilt that starts a slide, each square downhill adds `shade_per_square`.
+const level_shade = 20
+const shade_per_square = 9
+const deepest_shade = 56
+const checker_shade = 5  // added to every other square
+
 // Each slide among `shifts` leaves a trail.
 pub fn draw(floe: Floe, shifts: [Shift], palette: Palette) -> Frame {
   var frame = Frame.new((columns, rows))
@@ -35,9 +42,17 @@ fn ground_color(palette: Palette, floe: Floe, spot: Spot) -> Color {
   if spot == center { return palette.sunlight }
   if palette.ice is some(color) { return color }
 
-  dip = (20 + floe.tilt().depth(spot) * 9 / floe.grip).clamp(0, 56)
-  shade = dip + 5 * (spot.east + spot.south).floor_mod(2)
-  :rgb(u8(250 - 2 * shade), u8(253 - shade), u8(255 - shade / 3))
+  dip = floe.tilt().depth(spot) * shade_per_square / floe.grip
+  checker = checker_shade * (spot.east + spot.south).floor_mod(2)
+  shaded_ice((level_shade + dip).clamp(0, deepest_shade) + checker)
+}
+
+// Red fades fastest and blue slowest, so deeper shades are bluer.
+fn shaded_ice(shade: Int) -> Color {
+  require 0 <= shade <= deepest_shade + checker_shade
+
+  (red, green, blue) = (250, 253, 255)  // of the palest ice
+  :rgb(u8(red - 2 * shade), u8(green - shade), u8(blue - shade / 3))
 }
 
 fn draw_ground(edit frame: Frame, palette: Palette, floe: Floe, spot: Spot) {

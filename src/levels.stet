@@ -28,7 +28,13 @@ pub fn Level.solver(self) -> Solver {
 }
 
 pub fn read_route(keys: Str) -> List<Direction> {
-  keys.bytes.map(key => Direction.all["wsad".find(key) else panic("{keys} isn't a route")])
+  keys.bytes.map(key => match key {
+    'w' => Direction.north
+    's' => :south
+    'a' => :west
+    'd' => :east
+    else => panic("{keys} isn't a route")
+  })
 }
 
 pub const levels: List<Level> = [
