@@ -124,28 +124,9 @@ pub fn Floe.move_mother(edit self, direction: Direction) -> Shift? {
   }
 
   claim if fails { self == old self }
-  claim @slab == old @slab and @grip == old @grip and same_animals(@herd, old @herd)
-  claim if succeeds {
-    (old @mother).toward(direction) == @mother and @calf == old @mother
-  }
 
-  // She can always move onto free ice.
-  claim if (old @mother).toward(direction) is some(ahead) and (old self).is_free_ice(ahead) {
-    succeeds
-  }
-
-  // She can always shove a lighter neighbor who has room behind it.
-  claim every neighbor in old @herd {
-    if neighbor.weight < 5
-        and neighbor.is_on_ice()
-        and (old @mother).toward(direction) == neighbor.spot
-        and neighbor.spot.toward(direction) is some(behind)
-        and (old self).has_room(behind) {
-      succeeds
-    }
-  }
-
-  // Only a lighter neighbor, who is in her way, is moved, and by just one square.
+  // This follows from the claims above, and stays to check the rulebook: only a lighter neighbor,
+  // who is in her way, is moved, and by just one square.
   claim every i, before in old @herd {
     @herd[i] == before
       or (before.weight < 5
@@ -244,18 +225,15 @@ fn Floe.next_haul_out(self) -> Shift? {
 // Makes the next shift and returns it, or returns none if the floe is at rest.
 pub fn Floe.advance(edit self) -> Shift? {
   claim result == (old self).next_shift()
-  claim if result is some(shift) { scene(self) == scene(old self).after(shift) }
-  claim @slab == old @slab and @grip == old @grip and same_animals(@herd, old @herd)
-  claim @mother == old @mother and @calf == old @calf
   claim if result is some(shift) {
-    @herd[shift.who].spot == shift.to
-      and every i, before in old @herd { i == shift.who or @herd[i] == before }
+    scene(self) == scene(old self).after(shift)
   } else {
     self == old self
   }
 
-  // This is why sliding ends. A walrus only ever goes from asleep to swimming to awake, and a shift
-  // that changes nobody's state makes the tilt steeper, which can't go on for ever.
+  // settle's proof that sliding ends uses this. A walrus only ever goes from asleep to swimming to
+  // awake, and a shift that changes nobody's state makes the tilt steeper, which can't go on for
+  // ever.
   claim if result is not none {
     changes_left(@herd) < changes_left(old @herd)
       or (changes_left(@herd) == changes_left(old @herd)
@@ -278,12 +256,10 @@ pub fn Floe.settle(edit self) -> List<Shift> {
   claim terminates
   claim never panics
   claim scene(old self).settles_by(result, scene(self))
-  claim @next_shift() is none and @next_slide() is none
 
-  // Nobody is left swimming while there's an edge to climb onto.
-  claim @herd.all(walrus => walrus.is_on_ice()) or every spot: Spot { not @is_free_edge(spot) }
-  claim @slab == old @slab and @grip == old @grip and same_animals(@herd, old @herd)
-  claim @mother == old @mother and @calf == old @calf
+  // This follows from the claim above. It stays for take_turn's proof that nobody is lost, which
+  // is slow without it.
+  claim same_animals(@herd, old @herd)
 
   var shifts = List<Shift>()
   loop {
