@@ -154,7 +154,9 @@ fn search(start: Floe, is_winnable: Map<Floe, Bool>) -> (Visits, Size?) {
       every j in 0..visits.size { rank_at(visits, j) <= rank_at(visits, i) + 4 }
     }
 
-    // No position is visited twice.
+    // App.move's `claim terminates` needs this, but it only says that a Map can't grow for ever,
+    // which a search that ran out of memory would meet too. That a search ends with an answer,
+    // because no position is visited twice, is only tested.
     decreases Size.largest() - at
 
     known = is_winnable.get(visits.key_at(at))
