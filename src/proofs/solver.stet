@@ -175,7 +175,6 @@ proof fn no_win_is_missed(
   decreases moves
 
   if wins_within(floe, moves) and visits.position(floe) is some(i) and i < end {
-    prove visits.key_at(i) == floe
     prove is_expanded(visits, i) and moves > 0
     prove every way: Direction {
       if wins_by(floe, way, moves) {
