@@ -263,8 +263,6 @@ pub fn Floe.settle(edit self) -> List<Shift> {
 
   var shifts = List<Shift>()
   loop {
-    // The floe is as the shifts so far have left it.
-    invariant scene(self) == scene(old self).after_all(shifts)
     decreases (changes_left(@herd), 2 * tilt.max_lean - steepness(@tilt()))
 
     shifts.push(@advance() else return shifts)

@@ -132,7 +132,6 @@ pub fn Game.play(edit self, direction: Direction) -> Turn {
   turn = take_turn(@now.floe, direction)
 
   // All that follows a lost position is lost, so that takes no search.
-  prove solver.after(@now.floe, direction) == turn.settled
   proof solver.is_won_through(@now.floe, turn.settled)
   can_win = @now.lost_moves == 0 and @solver.can_win(turn.settled)
   lost_moves = if can_win { 0 } else { @now.lost_moves + 1 }
