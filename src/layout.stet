@@ -32,10 +32,8 @@ pub fn draw_centered(edit frame: Frame, app: App, palette: Palette) {
     }
 
     if app.is_confirming_quit {
-      page.put(0, keys_row, words.quit_question.pad_end(columns), Style {
-        bold: true,
-        reverse: true,
-      })
+      style = Style { bold: true, reverse: true }
+      page.put(0, keys_row, words.quit_question.pad_end(columns), style)
     }
 
     frame.put_frame((frame.columns - columns) / 2, (frame.rows - rows) / 2, page)
@@ -57,8 +55,8 @@ fn draw_game(app: App, palette: Palette) -> Frame {
 
 fn draw_title(edit frame: Frame, app: App) {
   frame.put(0, 0, "{app.current + 1}. {app.level().name}", Style { bold: true })
-  progress = words.progress(app.game().now, app.level().par)
-  frame.put(columns - progress.size, 0, progress, Style {})
+  tally = words.tally(app.game().now, app.level().par)
+  frame.put(columns - tally.size, 0, tally, Style {})
 
   // A mark for each floe, ending where the board does.
   for index, record in app.records {

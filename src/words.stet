@@ -38,7 +38,7 @@ pub fn mark(best: Best, par: Size) -> Str {
   }
 }
 
-pub fn progress(now: Position, par: Size) -> Text {
+pub fn tally(now: Position, par: Size) -> Text {
   "{if now.is_helped { "helped  " } else { "" }}moves {now.moves}  par {par}"
 }
 
