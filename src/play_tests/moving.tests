@@ -1,5 +1,6 @@
 // Moving, being refused and winning.
 import /src/keystrokes { down, right, up }
+import /src/onlooker { message_on }
 import /src/player { screen_after }
 
 test "arrows, WASD and HJKL all solve the first floe" {
@@ -18,3 +19,13 @@ test "a win in par is said to be the best there is" {
 }
 
 test "a won floe takes no more moves" { expect screen_after("dddwsa") == screen_after("dddws") }
+
+test "the example in README.md runs as shown" {
+  screen = screen_after("dddws")
+  expect screen.lines()[0]
+    == "1. Hauling Out                   *···········                     moves 5  par 5"
+  expect message_on(screen) == [
+    "Your calf is in the sun! It can't be done in fewer moves.",
+    "Press Enter for the next floe.",
+  ]
+}
