@@ -75,11 +75,13 @@ and where the tilt would end up. Sleepers stay put while ● is inside the box.
   replaces that with `o`, or with `*` if it's in par.
 
 ## What's proved, and what's only tested
-A proof covers every case, while a test covers just the cases that it tries. In short, the rules,
-the solver's answers and the actions that the keys call are proved. The drawing, the timing and
-nearly everything about the keys themselves are only tested. No turn can crash the game, but outside
-a turn the proofs don't rule that out, and indexes and arithmetic are checked as it runs.
+A proof covers every case, while a test covers just the cases that it tries. In short, the proofs are
+about the rules, the solver's answers and the actions that the keys call. The drawing, the timing and
+nearly everything about the keys themselves are only tested. It's proved that working out a turn
+never crashes. Elsewhere the proofs don't rule out a crash, and indexes and arithmetic are checked as
+the game runs.
 
+Each subject below begins with a list of what's proved, and then says what's only tested.
 These two commands check the proofs and run the tests:
 
     stet prove --thorough
